@@ -1,0 +1,29 @@
+fn chance(part: u64, whole: u64) -> Chance {
+  Chance { part: Nat.from_u64(part), whole: Nat.from_u64(whole) }
+}
+
+test "a percentage is rounded to the nearest hundredth" {
+  expect chance(1, 3).percent() == "33.33%"
+  expect chance(2, 3).percent() == "66.67%"
+  expect chance(1, 20_000).percent() == "0.01%"
+  expect chance(1, 2).percent() == "50.00%"
+}
+
+test "rounding never makes a thing look certain or impossible" {
+  expect chance(0, 7).percent() == "0%"
+  expect chance(1, 20_001).percent() == "<0.01%"
+  expect chance(19_999, 20_000).percent() == ">99.99%"
+  expect chance(7, 7).percent() == "100%"
+}
+
+test "a fraction is in its lowest terms" {
+  expect chance(6, 8).fraction() == "3/4"
+  expect chance(0, 8).fraction() == "0"
+  expect chance(8, 8).fraction() == "1"
+}
+
+test "a chance is compared before it's rounded" {
+  expect chance(19, 20).is_at_least(9500)
+  expect not chance(949_999, 1_000_000).is_at_least(9500)
+  expect not chance(999_999, 1_000_000).is_at_least(10_000)
+}
