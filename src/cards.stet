@@ -1,0 +1,96 @@
+// The room's cards, and the numbers that each one needs for a pattern.
+import bitset { BitSet }
+
+pub const max_cards = 12
+pub const max_balls = 90
+
+pub type Ball = Int where 1 <= it <= max_balls
+
+pub data Grid { rows: Size, columns: Size }
+
+// A card's squares, row by row. A free square has no number.
+pub type Card = List<Ball?>
+
+// The positions of some squares on a card. A pattern is a list of shapes, any one of which wins.
+pub type Shape = List<Size>
+
+// A card wins once all of these numbers have been called.
+pub data WinningSet { card: Size, numbers: BitSet }
+
+pub fn winning_sets(cards: [Card], shapes: [Shape]) -> List<WinningSet> {
+  var sets = List<WinningSet>()
+  for card, squares in cards {
+    for shape in shapes {
+      var numbers = BitSet.new()
+      for position in shape {
+        if squares[position] is some(number) { numbers.add(number) }
+      }
+
+      sets.push(WinningSet { card, numbers })
+    }
+  }
+
+  sets
+}
+
+// The patterns that the host needn't draw.
+pub table Standard | title: Str  | meaning: Str {
+  line             | "line"      | "any one row"
+  two_lines        | "two-lines" | "any two rows"
+  house            | "house"     | "every number"
+  corners          | "corners"   | "all four corners"
+  any_line         | "any-line"  | "any row, column or diagonal"
+}
+
+pub fn Standard.shapes(self, grid: Grid) -> List<Shape> {
+  match self {
+    :line => grid.row_shapes()
+    :two_lines => joined_pairs(grid.row_shapes())
+    :house => [grid.squares_where((_, _) => true)]
+    :corners => [grid.corners()]
+    :any_line => grid.row_shapes() + grid.column_shapes() + grid.diagonals()
+  }
+}
+
+fn Grid.squares_where(self, is_wanted: fn(Int, Int) -> Bool) -> Shape {
+  var shape = Shape()
+  for row in 0..@rows {
+    for column in 0..@columns {
+      if is_wanted(row, column) { shape.push(row * @columns + column) }
+    }
+  }
+
+  shape
+}
+
+fn Grid.row_shapes(self) -> List<Shape> {
+  List.filled_by(@rows, wanted => @squares_where((row, _) => row == wanted))
+}
+
+fn Grid.column_shapes(self) -> List<Shape> {
+  List.filled_by(@columns, wanted => @squares_where((_, column) => column == wanted))
+}
+
+// Only a square card has diagonals.
+fn Grid.diagonals(self) -> List<Shape> {
+  if @rows != @columns { return [] }
+  [
+    @squares_where((row, column) => row == column),
+    @squares_where((row, column) => row + column == @rows - 1),
+  ]
+}
+
+fn Grid.corners(self) -> Shape {
+  @squares_where((row, column) => {
+    (row == 0 or row == @rows - 1) and (column == 0 or column == @columns - 1)
+  })
+}
+
+fn joined_pairs(shapes: [Shape]) -> List<Shape> {
+  var pairs = List<Shape>()
+  for second in 0..shapes.size {
+    for first in 0..second { pairs.push(shapes[first] + shapes[second]) }
+  }
+
+  pairs
+}
