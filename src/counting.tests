@@ -1,0 +1,57 @@
+import random
+
+fn winning_set(card: Size, numbers: [Size]) -> WinningSet {
+  WinningSet { card, numbers: BitSet.of(numbers) }
+}
+
+// Bit n - 1 of a draw is set if the number n has been called.
+fn winners(draw: Int, sets: [WinningSet]) -> Set<Size> {
+  complete = sets.filter(set => set.numbers.list().all(number => ((draw >> (number - 1)) & 1) == 1))
+  Set.of(complete.map(set => set.card))
+}
+
+// The slow and obvious version, which looks at every draw.
+fn count_every_draw(balls: Ball, sets: [WinningSet]) -> Counts {
+  var no_winner = Counts.filled(balls + 1, 0)
+  for draw in 0..1 << balls {
+    if winners(draw, sets).is_empty() { no_winner[draw.count_ones()] += 1 }
+  }
+
+  no_winner
+}
+
+// With so few balls, most sets overlap, and some repeat or contain others.
+fn random_sets(edit rng: random.Rng, balls: Ball, how_many: Size) -> List<WinningSet> {
+  var sets = List<WinningSet>()
+  for _ in 0..how_many {
+    var numbers = List<Size>()
+    for _ in 0..=rng.below(6) { numbers.push(1 + rng.below(balls)) }
+    sets.push(winning_set(rng.below(4), numbers))
+  }
+
+  sets
+}
+
+test "two cards that share a number" {
+  // Of the six pairs, {1, 2} and {2, 3} win. Only {1, 3, 4} doesn't among the triples.
+  expect count_draws(4, [winning_set(0, [1, 2]), winning_set(1, [2, 3])]) == [1, 4, 4, 1, 0]
+}
+
+test "the counts match a look at every draw" (seed: u64) {
+  var rng = random.new(seed)
+  balls = Ball(1 + rng.below(9))
+  how_many = 1 + rng.below(8)
+  sets = random_sets(edit rng, balls, how_many)
+  expect count_draws(balls, sets) == count_every_draw(balls, sets)
+}
+
+test "the counts match with more sets than a machine word has bits" {
+  var rng = random.new(1), sets = List<WinningSet>()
+  var numbers = List.filled_by(12, i => Size(i + 1))
+  for position in 0..150 {
+    rng.shuffle(edit numbers)
+    sets.push(winning_set(position % 12, numbers[..6]))
+  }
+
+  expect count_draws(12, sets) == count_every_draw(12, sets)
+}
