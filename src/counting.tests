@@ -11,13 +11,18 @@ fn winners(draw: Int, sets: [WinningSet]) -> Set<Size> {
 }
 
 // The slow and obvious version, which looks at every draw.
-fn count_every_draw(balls: Ball, sets: [WinningSet]) -> Counts {
-  var no_winner = Counts.filled(balls + 1, 0)
-  for draw in 0..1 << balls {
-    if winners(draw, sets).is_empty() { no_winner[draw.count_ones()] += 1 }
+fn count_every_draw(balls: Ball, sets: [WinningSet]) -> Tally {
+  winner_counts = List.filled_by(1 << balls, draw => winners(draw, sets).size)
+  var no_winner = Counts.filled(balls + 1, 0), sole_winner = Counts.filled(balls + 1, 0)
+  for draw, winner_count in winner_counts {
+    if winner_count > 0 { continue }
+    no_winner[draw.count_ones()] += 1
+    for next in 0..balls {
+      if winner_counts[draw | (1 << next)] == 1 { sole_winner[draw.count_ones() + 1] += 1 }
+    }
   }
 
-  no_winner
+  Tally { no_winner, sole_winner }
 }
 
 // With so few balls, most sets overlap, and some repeat or contain others.
@@ -34,7 +39,21 @@ fn random_sets(edit rng: random.Rng, balls: Ball, how_many: Size) -> List<Winnin
 
 test "two cards that share a number" {
   // Of the six pairs, {1, 2} and {2, 3} win. Only {1, 3, 4} doesn't among the triples.
-  expect count_draws(4, [winning_set(0, [1, 2]), winning_set(1, [2, 3])]) == [1, 4, 4, 1, 0]
+  tally = count_draws(4, [winning_set(0, [1, 2]), winning_set(1, [2, 3])])
+  expect tally.no_winner == [1, 4, 4, 1, 0]
+  expect tally.sole_winner == [0, 0, 4, 4, 0]
+}
+
+test "one card that finishes two sets at once is one winner" {
+  expect count_draws(3, [winning_set(0, [1, 2]), winning_set(0, [2, 3])]).sole_winner
+    == [0, 0, 4, 1]
+  expect count_draws(3, [winning_set(0, [1, 2]), winning_set(1, [2, 3])]).sole_winner
+    == [0, 0, 4, 0]
+}
+
+test "a card never wins alone if another is just like it" {
+  expect count_draws(3, [winning_set(0, [1, 2]), winning_set(1, [1, 2])]).sole_winner
+    == [0, 0, 0, 0]
 }
 
 test "the counts match a look at every draw" (seed: u64) {
