@@ -11,6 +11,7 @@
 import bitset { BitSet }
 import ./cards { Ball, WinningSet }
 import ./groups { Group, group_numbers, sets_where }
+import ./ordering { cheap_order }
 
 // Counts by the number of balls called. With 90 balls, they stay below 2^94.
 pub type Counts = List<i128>
@@ -57,7 +58,7 @@ pub fn binomials(n: Size) -> Counts {
 pub fn count_draws(balls: Ball, sets: [WinningSet]) -> Tally {
   require sets.all(set => not set.numbers.is_empty())
 
-  groups = group_numbers(balls, sets)
+  groups = cheap_order(group_numbers(balls, sets), sets)
   var partial = PartialDraws {}, decided = BitSet.new()
   partial.no_winner[sets_where(sets, _ => true).key()] = [1]
   for group in groups {

@@ -1,4 +1,6 @@
 import random
+import ./cards { Standard, winning_sets }
+import ./samples
 
 fn winning_set(card: Size, numbers: [Size]) -> WinningSet {
   WinningSet { card, numbers: BitSet.of(numbers) }
@@ -73,4 +75,14 @@ test "the counts match with more sets than a machine word has bits" {
   }
 
   expect count_draws(12, sets) == count_every_draw(12, sets)
+}
+
+// Renumbering changes the order in which the groups are counted.
+test "a dozen tickets have the same counts when their numbers are reversed" {
+  set_time_limit(120s)
+  tickets = samples.tickets(12, 1)
+  mirrored = tickets.reversed().map(ticket => ticket.map(square => square.map(n => Ball(91 - n))))
+  shapes = each(Standard.line, Standard.two_lines).shapes(samples.ticket_grid)
+  expect count_draws(90, winning_sets(tickets, shapes))
+    == count_draws(90, winning_sets(mirrored, shapes))
 }

@@ -1,0 +1,79 @@
+// Chooses the order in which the groups are counted. Any order gives the same answer, but each set
+// that's open (started and not finished) can double the work, so a poor order could take days.
+//
+// This is a beam search, in which each move finishes one winning set.
+import bitset { BitSet }
+import ./cards { WinningSet }
+import ./groups { Group }
+
+// A wider beam did little better on a dozen real tickets.
+const beam_width = 20
+
+// The start of an order, as positions in the list of groups.
+type Plan {
+  order: List<Size> = [],
+  decided: BitSet = BitSet.new(),
+  open: BitSet = BitSet.new(),
+  work: F64 = 0.0,
+}
+
+pub fn cheap_order(groups: [Group], sets: [WinningSet]) -> List<Group> {
+  needed = groups.filter(group => not group.needed_by.is_empty())
+
+  // Only plans of the same length are compared.
+  var by_length = List.filled_by(needed.size + 1, _ => List<Plan>())
+  by_length[0].push(Plan {})
+  for length in 0..needed.size {
+    for plan in most_promising(replace(edit by_length[length], [])) {
+      for position, set in sets {
+        if plan.decided.has_all(set.numbers) { continue }
+        longer = plan.finishing(position, needed, sets)
+        by_length[longer.order.size].push(longer)
+      }
+    }
+  }
+
+  best = by_length[needed.size].min_by(plan => plan.work) else panic("every plan can be finished")
+
+  // The numbers that nobody needs cost least at the end, when few partial draws are left.
+  best.order.map(at => needed[at]) + groups.filter(group => group.needed_by.is_empty())
+}
+
+fn Plan.step_work(self) -> F64 { F64(2).powi(@open.count()) }
+
+// A plan is judged by its work so far, and by a few more steps like its last.
+fn most_promising(take plans: List<Plan>) -> List<Plan> {
+  plans.sort_by(plan => plan.work + 4.0 * plan.step_work())
+  var seen = Set<List<u64>>()
+  plans.retain(plan => seen.size < beam_width and seen.add(plan.decided.key()))
+  plans
+}
+
+// Adds the groups that a set still needs, starting with those that open the fewest others.
+fn Plan.finishing(take self, wanted: Size, groups: [Group], sets: [WinningSet]) -> Plan {
+  var missing = List<Size>()
+  for at, group in groups {
+    if group.needed_by.has(wanted) and not @decided.has_any(group.numbers) { missing.push(at) }
+  }
+
+  while missing.find_min_by(at => @sets_opened_by(groups[at])) is some(best) {
+    at = missing.remove(best)
+    @add(at, groups[at], sets)
+  }
+
+  self
+}
+
+fn Plan.sets_opened_by(self, group: Group) -> Int {
+  group.needed_by.count() - group.needed_by.count_shared(@open)
+}
+
+fn Plan.add(edit self, at: Size, group: Group, sets: [WinningSet]) {
+  @order.push(at)
+  @decided.add_all(group.numbers)
+  for set in group.needed_by.iter() {
+    if @decided.has_all(sets[set].numbers) { @open.remove(set) } else { @open.add(set) }
+  }
+
+  @work += @step_work()
+}
