@@ -89,7 +89,7 @@ fn PartialDraws.advance(
     add_without_a_win(edit next.no_winner, alive, counts, step)
     for dropped, choices in last_balls(alive, step, sets, groups) {
       ways = step.all_called.map(count => count * choices)
-      add_draws(edit next.sole_winner, without(alive, BitSet.of_words(dropped)), counts, ways)
+      add_draws(edit next.sole_winner, without(copy alive, BitSet.of_words(dropped)), counts, ways)
     }
   }
 
