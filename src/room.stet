@@ -1,0 +1,59 @@
+// Reads the balls and the cards from the host's file.
+import ./cards { Ball, Card, Grid, max_balls, max_cards }
+import ./sections { Mistake, Row, Section }
+
+const usual_balls = 90
+
+pub data Room { balls: Ball, grid: Grid, cards: List<Card> }
+
+pub fn read(file: [Section]) -> Room {
+  balls = read_balls(file)
+  entered = sections.all(file, :card)
+  first = entered.first() else fail Mistake { line: none, message: "there are no cards" }
+  if entered.get(max_cards) is some(extra) {
+    fail extra.mistake("there can be at most {max_cards} cards")
+  }
+
+  top_row = first.rows.first() else fail first.mistake("this card has no rows below it")
+  grid = Grid { rows: first.rows.size, columns: top_row.text.words().count() }
+  Room { balls, grid, cards: entered.map(section => read_card(section, grid, balls)) }
+}
+
+fn read_balls(file: [Section]) -> Ball {
+  section = sections.setting(file, :balls) else return usual_balls
+  read_ball(section.value) else fail section.mistake("balls has to be from 1 to {max_balls}")
+}
+
+fn read_ball(word: Str) -> Ball? { Ball.of(try word.parse_digits(10)) }
+
+// Cards have to be the same size, which catches a number or a row that was left out.
+fn read_card(section: Section, grid: Grid, balls: Ball) -> Card {
+  if section.rows.size != grid.rows {
+    fail section.mistake("this card needs {grid.rows.with_noun("row", "rows")}, like the first")
+  }
+
+  var card = Card()
+  for row in section.rows {
+    for word in row.text.words() {
+      square = read_square(word, row, balls)
+      if square is some(number) and card.has(square) {
+        fail row.mistake("{number} is on this card twice")
+      }
+
+      card.push(square)
+    }
+
+    if row.text.words().count() != grid.columns {
+      squares = grid.columns.with_noun("square", "squares")
+      fail row.mistake("this row needs {squares}, like the first card's top row")
+    }
+  }
+
+  card
+}
+
+fn read_square(word: Str, row: Row, balls: Ball) -> Ball? {
+  if word == "*" { return none }
+  if read_ball(word) is some(number) and number <= balls { return number }
+  fail row.mistake("\"{word}\" isn't a number from 1 to {balls}, or * for a free square")
+}

@@ -1,0 +1,33 @@
+fn refusal(text: Str) -> Text {
+  _ = read(sections.split(text)) catch mistake { return "{mistake.line else 0}: {mistake.message}" }
+  "accepted"
+}
+
+test "cards are read row by row" {
+  expect read(sections.split("card Morag\n1 90\n* 04\ncard\n5 6\n7 1")) == Room {
+    balls: 90,
+    grid: Grid { rows: 2, columns: 2 },
+    cards: [[1, 90, none, 4], [5, 6, 7, 1]],
+  }
+}
+
+test "there can be a dozen cards" {
+  expect refusal("card\n1\n".repeat(12)) == "accepted"
+  expect refusal("card\n1\n".repeat(13)) == "25: there can be at most 12 cards"
+  expect refusal("") == "0: there are no cards"
+}
+
+test "a card that can't be right is refused" {
+  expect refusal("card") == "1: this card has no rows below it"
+  expect refusal("card\n1 2\n3 1") == "3: 1 is on this card twice"
+  expect refusal("card\n1 2\n3") == "3: this row needs 2 squares, like the first card's top row"
+  expect refusal("card\n1\n2\ncard\n3") == "4: this card needs 2 rows, like the first"
+  word = each("0", "76", "-1", "1,", "99999999999999999999")
+  expect refusal("card\n{word}\nballs 75")
+    == "2: \"{word}\" isn't a number from 1 to 75, or * for a free square"
+}
+
+test "the number of balls is checked" {
+  expect refusal("balls {each("0", "91", "")}") == "1: balls has to be from 1 to 90"
+  expect refusal("balls 75\nballs 75") == "2: balls is given twice"
+}

@@ -1,0 +1,70 @@
+// Splits the host's file into sections. Each starts with a keyword, and cards and patterns have
+// rows below it.
+
+pub table Keyword | has_rows: Bool {
+  balls           | false
+  card            | true
+  pattern         | true
+  game            | false
+}
+
+// `line` is none if the mistake is something that the file leaves out.
+pub data Mistake { line: Int?, message: Text }
+
+pub data Row { line: Int, text: Text }
+
+// `value` is the rest of the keyword's line.
+pub data Section { line: Int, keyword: Keyword, value: Text, rows: List<Row> = [] }
+
+pub fn Row.mistake(self, message: Str) -> Mistake { Mistake { line: @line, message } }
+
+pub fn Section.mistake(self, message: Str) -> Mistake { Mistake { line: @line, message } }
+
+pub fn split(text: Str) -> List<Section> {
+  var sections = List<Section>()
+  for index, line in text.trim_prefix("\u{feff}").lines() {
+    row = Row { line: index + 1, text: line.cut('#').0.trim() }
+    word = row.text.words().first() else continue
+    if Keyword.from_name(word) is some(keyword) {
+      sections.push(Section { line: row.line, keyword, value: row.text.trim_prefix(word).trim() })
+    } else if is_meant_as_keyword(word) {
+      keywords = Keyword.all.map(keyword => keyword.name).join(", ")
+      fail row.mistake("\"{word}\" isn't one of {keywords}")
+    } else if edit sections.last() is some(section) and section.keyword.has_rows {
+      section.rows.push(row)
+    } else {
+      fail row.mistake("this row doesn't follow a card or a pattern")
+    }
+  }
+
+  sections
+}
+
+// The only letters that start a row are a pattern's `x` and `or`.
+fn is_meant_as_keyword(word: Str) -> Bool {
+  word[0].is_letter() and word[0].lower_ascii() != 'x' and word != "or"
+}
+
+pub fn all(sections: [Section], keyword: Keyword) -> List<Section> {
+  sections.filter(section => section.keyword == keyword)
+}
+
+// Finds a setting, which may be given only once.
+pub fn setting(sections: [Section], keyword: Keyword) -> Section? {
+  found = all(sections, keyword)
+  if found.get(1) is some(again) { fail again.mistake("{keyword.name} is given twice") }
+  found.first()
+}
+
+test "comments, blank lines, a byte-order mark and CR LF are ignored" {
+  expect split("\u{feff}# Friday\r\nballs\t9 # few\r\n\r\ncard Wee Morag\r\n  1 2\r\n") == [
+    Section { line: 2, keyword: :balls, value: "9" },
+    Section { line: 4, keyword: :card, value: "Wee Morag", rows: [Row { line: 5, text: "1 2" }] },
+  ]
+}
+
+test "a line that belongs nowhere is refused" {
+  expect split("card\n1 2\ngmae line") fails Mistake { line: some(3), .. }
+  expect split("balls 9\n1 2") fails Mistake { line: some(2), .. }
+  expect split("1 2") fails Mistake { line: some(1), .. }
+}
