@@ -1,0 +1,105 @@
+// Reads the patterns and the games from the host's file.
+import ./cards { Grid, Shape, Standard, WinningSet, winning_sets }
+import ./room { Room }
+import ./sections { Mistake, Row, Section }
+
+type Pattern { meaning: Text, shapes: List<Shape> }
+
+// A pattern as it's played on the room's cards.
+pub data Prize { name: Text, meaning: Text, sets: List<WinningSet> }
+
+// One run of calls, which goes on until its last prize is won.
+pub type Game = List<Prize> where it.size > 0
+
+pub fn read(file: [Section], room: Room) -> List<Game> {
+  patterns = read_patterns(file, room.grid)
+  games = sections.all(file, :game).map(section => read_game(section, patterns, room))
+  if games.is_empty() {
+    fail Mistake { line: none, message: "there are no games, such as \"game line\"" }
+  }
+
+  games
+}
+
+fn read_patterns(file: [Section], grid: Grid) -> Map<Text, Pattern> {
+  var patterns = Map<Text, Pattern>()
+  for standard in Standard.all {
+    patterns[standard.title] = Pattern { meaning: standard.meaning, shapes: standard.shapes(grid) }
+  }
+
+  for section in sections.all(file, :pattern) {
+    name = section.value
+    if name.is_empty() or name.has(',') or name.chars.any(char => char.is_unsafe_to_print()) {
+      fail section.mistake("a pattern needs a name, with no commas or control characters")
+    }
+
+    if patterns.has(name) {
+      fail section.mistake("there's already a pattern called \"{name}\"")
+    }
+
+    drawings = section.rows.split_where(row => row.text == "or")
+    shapes = drawings.map(rows => read_shape(rows, section, grid))
+    meaning = if shapes.size == 1 { "as drawn" } else { "any of {shapes.size} drawn shapes" }
+    patterns[name] = Pattern { meaning, shapes }
+  }
+
+  patterns
+}
+
+fn read_shape(rows: [Row], section: Section, grid: Grid) -> Shape {
+  if rows.size != grid.rows {
+    fail section.mistake("each shape needs {grid.rows.with_noun("row", "rows")}, like the cards")
+  }
+
+  var shape = Shape()
+  for down, row in rows {
+    marks = row.text.lower_ascii().bytes.filter(byte => not byte.is_space())
+    if marks.size != grid.columns or marks.any(mark => mark is not 'x' | '.') {
+      fail row.mistake("this row needs {grid.columns.with_noun("mark", "marks")}, each x or .")
+    }
+
+    for across, mark in marks {
+      if mark == 'x' { shape.push(down * grid.columns + across) }
+    }
+  }
+
+  shape
+}
+
+fn read_game(section: Section, patterns: Map<Text, Pattern>, room: Room) -> Game {
+  var prizes = List<Prize>()
+  for written in section.value.split(',') {
+    prize = read_prize(written.trim(), section, patterns, room)
+    if prizes.any(earlier => earlier.name == prize.name) {
+      fail section.mistake("\"{prize.name}\" is in this game twice")
+    }
+
+    if prizes.last() is some(previous) and could_come_before(prize, previous) {
+      fail section.mistake("\"{prize.name}\" could be won before \"{previous.name}\"")
+    }
+
+    prizes.push(prize)
+  }
+
+  Game(prizes)
+}
+
+fn read_prize(name: Str, section: Section, patterns: Map<Text, Pattern>, room: Room) -> Prize {
+  pattern = patterns.get(name)
+    else fail section.mistake("\"{name}\" isn't one of {patterns.keys().join(", ")}")
+  sets = winning_sets(room.cards, pattern.shapes)
+  if sets.is_empty() {
+    fail section.mistake("\"{name}\" can't be won on these cards")
+  }
+
+  if sets.any(set => set.numbers.is_empty()) {
+    fail section.mistake("\"{name}\" would be won before the first call")
+  }
+
+  Prize { name, meaning: pattern.meaning, sets }
+}
+
+// A game lasts as long as its last prize only if its prizes are always won in order.
+fn could_come_before(prize: Prize, other: Prize) -> Bool {
+  prize.sets.any(set => not other.sets.any(smaller => set.numbers.has_all(smaller.numbers)))
+}

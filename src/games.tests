@@ -1,0 +1,50 @@
+// The text starts on line 4.
+fn games_on_one_card(text: Str) -> List<Game> {
+  file = sections.split("card\n1 2 3\n4 * 6\n{text}")
+  read(file, room.read(file))
+}
+
+fn refusal(text: Str) -> Text {
+  _ = games_on_one_card(text) catch mistake { return "{mistake.line else 0}: {mistake.message}" }
+  "accepted"
+}
+
+test "a game may have several prizes" {
+  games = games_on_one_card("game corners\ngame line, two-lines,house")
+  expect games.map(game => game.map(prize => prize.name))
+    == [["corners"], ["line", "two-lines", "house"]]
+}
+
+test "a drawn pattern is won by any of its shapes" {
+  prize = games_on_one_card("game big V\npattern big V\nx . X\n. x .\nor\n.x.\nx.x")[0][0]
+  expect prize.meaning == "any of 2 drawn shapes"
+  expect prize.sets.map(set => set.numbers.list()) == [[1, 3], [2, 4, 6]]
+}
+
+test "a pattern that can't be right is refused" {
+  expect refusal("pattern {each("", "a,b", "a\u{1b}b")}")
+    == "4: a pattern needs a name, with no commas or control characters"
+  expect refusal("pattern line") == "4: there's already a pattern called \"line\""
+  expect refusal("pattern p\n{each("", "xxx", "xxx\nxxx\nor")}")
+    == "4: each shape needs 2 rows, like the cards"
+  expect refusal("pattern p\nxxx\n{each("xx", "x-x")}") == "6: this row needs 3 marks, each x or ."
+}
+
+test "a game that can't be played is refused" {
+  expect refusal("") == "0: there are no games, such as \"game line\""
+  expect refusal("game lines")
+    == "4: \"lines\" isn't one of line, two-lines, house, corners, any-line"
+  expect refusal("game") == "4: \"\" isn't one of line, two-lines, house, corners, any-line"
+  expect refusal("game line, line") == "4: \"line\" is in this game twice"
+  expect refusal("game house, line") == "4: \"line\" could be won before \"house\""
+  expect refusal("game p\npattern p\n...\n{each("...", ".x.")}")
+    == "4: \"p\" would be won before the first call"
+}
+
+test "two lines can't be won on a card with one row" {
+  file = sections.split("card\n1 2\ngame two-lines")
+  expect read(file, room.read(file)) fails Mistake {
+    message: "\"two-lines\" can't be won on these cards",
+    ..,
+  }
+}
