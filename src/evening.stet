@@ -1,0 +1,24 @@
+// Takes the host's file to the finished report.
+import ./games
+import ./odds { Odds }
+import ./report { Style }
+import ./room
+import ./sections
+
+pub fn work_out(text: Str, style: Style) -> Text {
+  file = sections.split(text)
+  hall = room.read(file)
+  wanted = games.read(file, hall)
+
+  var parts = List<Text>(), odds_by_prize = Map<Text, Odds>()
+  for game in wanted {
+    for prize in game {
+      if odds_by_prize.has(prize.name) { continue }
+      prize_odds = odds.of_prize(hall.balls, prize.sets)
+      parts.push(report.prize_text(prize, prize_odds, style))
+      odds_by_prize[prize.name] = prize_odds
+    }
+  }
+
+  parts.join("\n")
+}
