@@ -16,6 +16,14 @@ import ./ordering { cheap_order }
 // Counts by the number of balls called. With 90 balls, they stay below 2^94.
 pub type Counts = List<i128>
 
+pub type Megabytes = Int where 1 <= it <= 1_000_000
+
+// Two lines on a dozen 90-ball tickets usually take about 120, and an unlucky deal about 600.
+pub const usual_memory: Megabytes = 4000
+
+// The winning sets overlap in too many ways to count in the memory that's allowed.
+pub data TooTangled {}
+
 pub data Tally {
   // The draws in which no card has won.
   no_winner: Counts,
@@ -36,15 +44,22 @@ type Step {
   // The ways to call the whole group, and to leave some of it uncalled.
   all_called: Counts,
   some_uncalled: Counts,
+  // How many entries the step may make.
+  max_entries: Int,
 }
 
-fn Step.new(group: Group, sets: [WinningSet], decided: BitSet) -> Step {
+fn Step.new(group: Group, sets: [WinningSet], decided: BitSet, memory: Megabytes) -> Step {
   size = group.numbers.count()
+
+  // An entry has its counts, its key and about 100 bytes of bookkeeping. Half of the memory is left
+  // for the previous step's entries.
+  entry_bytes = 16 * (decided.count() + 1) + sets.size / 8 + 100
   Step {
     needed_by: group.needed_by,
     finishes: common(sets_where(sets, set => decided.has_all(set.numbers)), group.needed_by),
     all_called: List.filled_by(size + 1, called => if called == size { i128(1) } else { 0 }),
-    some_uncalled: binomials(size)[..size],
+    some_uncalled: binomials(size)[..size] + [0],
+    max_entries: memory * 1_000_000 / 2 / entry_bytes,
   }
 }
 
@@ -55,7 +70,7 @@ pub fn binomials(n: Size) -> Counts {
   row
 }
 
-pub fn count_draws(balls: Ball, sets: [WinningSet]) -> Tally {
+pub fn count_draws(balls: Ball, sets: [WinningSet], memory: Megabytes = usual_memory) -> Tally {
   require sets.all(set => not set.numbers.is_empty())
 
   groups = cheap_order(group_numbers(balls, sets), sets)
@@ -63,7 +78,7 @@ pub fn count_draws(balls: Ball, sets: [WinningSet]) -> Tally {
   partial.no_winner[sets_where(sets, _ => true).key()] = [1]
   for group in groups {
     decided.add_all(group.numbers)
-    partial = partial.advance(Step(group, sets, decided), sets, groups)
+    partial = partial.advance(Step(group, sets, decided, memory), sets, groups)
   }
 
   Tally {
@@ -82,6 +97,7 @@ fn PartialDraws.advance(
   var next = PartialDraws {}
   for (bits, counts) in take sole_winner.into_list() {
     add_without_a_win(edit next.sole_winner, BitSet.of_words(bits), counts, step)
+    next.check_size(step)
   }
 
   for (bits, counts) in take no_winner.into_list() {
@@ -91,9 +107,15 @@ fn PartialDraws.advance(
       ways = step.all_called.map(count => count * choices)
       add_draws(edit next.sole_winner, without(copy alive, BitSet.of_words(dropped)), counts, ways)
     }
+
+    next.check_size(step)
   }
 
   next
+}
+
+fn PartialDraws.check_size(self, step: Step) {
+  if @no_winner.size + @sole_winner.size > step.max_entries { fail TooTangled {} }
 }
 
 // Extends the partial draws in each way that completes none of their live sets.

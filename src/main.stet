@@ -1,24 +1,27 @@
-// bingo [--brief] [--exact] [FILE]
+// bingo [--brief] [--exact] [--memory MB] [FILE]
 import cli
 import io
 import system
-import ./evening
+import ./counting { Megabytes, usual_memory }
+import ./evening { TangledPrize }
 import ./report { Style }
 import ./sections { Mistake }
 
 // Works out when a room's bingo cards will win, and how often prizes are shared.
 data Options {
-  file: cli.File?,  // the cards and games, or else standard input
-  brief: Bool,      // leave out the call-by-call tables
-  exact: Bool,      // show chances as fractions
+  file: cli.File?,                   // the cards and games, or else standard input
+  brief: Bool,                       // leave out the call-by-call tables
+  exact: Bool,                       // show chances as fractions
+  memory: Megabytes = usual_memory,  // roughly how much memory a count may use
 }
 
-Options is cli.Cli { file as "FILE" }
+Options is cli.Cli { file as "FILE", memory as "--memory MB" }
 
 table Exit    | code: u8 {
   success     | 0
   bad_input   | 2
   output_lost | 3
+  too_tangled | 4
 }
 
 fn read_text(file: cli.File?) -> Text {
@@ -30,14 +33,20 @@ fn stop(exit: Exit, message: Str) -> u8 {
   io.report(exit.code, "bingo: {system.unquoted_line(message)}")
 }
 
+fn tangled_message(name: Str, memory: Megabytes) -> Text {
+  "\"{name}\" overlaps too much on these cards to count exactly in {memory} MB. "
+    + "Use fewer cards or shapes, or raise --memory"
+}
+
 fn main() -> u8 {
   options = cli.read<Options>("bingo") catch e { return cli.report(e) }
   style = Style { is_exact: options.exact, is_brief: options.brief }
-  output = evening.work_out(read_text(options.file), style) catch e {
+  output = evening.work_out(read_text(options.file), style, options.memory) catch e {
     return match e {
       io.Error(error) => stop(:bad_input, "{error}")
       Mistake { line: some(line), message } => stop(:bad_input, "line {line}: {message}")
       Mistake { line: none, message } => stop(:bad_input, message)
+      TangledPrize { name } => stop(:too_tangled, tangled_message(name, options.memory))
     }
   }
 

@@ -12,6 +12,8 @@ const tiny = """
 
   """
 
+const friday: Str = embed "../examples/friday.txt"
+
 fn with_tool(scene: fn()) {
   scenarios.run(main, autostart: false, files: [("tiny", tiny)], scene)
 }
@@ -59,6 +61,15 @@ test "bad input is refused" with scenarios {
     expect run_command("", input: "card\n7 7") == refusal("line 2: 7 is on this card twice")
     scenarios.write_file("binary", [0xff])
     expect run_command("binary") == refusal("the input isn't UTF-8 text")
+  })
+}
+
+test "a prize that can't be counted exactly is refused, and not estimated" with scenarios {
+  message = "bingo: \"line\" overlaps too much on these cards to count exactly in 1 MB. "
+    + "Use fewer cards or shapes, or raise --memory\n"
+  with_tool(() => {
+    expect run_command("--memory 1", input: friday)
+      == CommandResult { exit_code: 4, stderr: message }
   })
 }
 

@@ -2,17 +2,17 @@
 import big { Integer, Nat }
 import ./cards { Ball, WinningSet }
 import ./chance { Chance, divide_exactly, rounded_ratio }
-import ./counting { count_draws }
+import ./counting { Megabytes, count_draws, usual_memory }
 
 // Of `outcomes` equally likely games, `first[n]` have their first winner on call n, and `shared[n]`
 // of those have several. Call 0 stands for the start of the game.
 pub type Odds { pub readonly outcomes: Nat, pub readonly first: List<Nat>, shared: List<Nat> }
   claim @outcomes.value() > 0 and @first.sum(ways => ways.value()) == @outcomes.value()
 
-pub fn of_prize(balls: Ball, sets: [WinningSet]) -> Odds {
+pub fn of_prize(balls: Ball, sets: [WinningSet], memory: Megabytes = usual_memory) -> Odds {
   require not sets.is_empty()
 
-  tally = count_draws(balls, sets)
+  tally = count_draws(balls, sets, memory)
   var first: List<Nat> = [Nat.zero()], shared: List<Nat> = [Nat.zero()]
   for call in 1..=balls {
     // Take each draw with no winner, add any next ball, and leave out those that still have none.
