@@ -1,6 +1,8 @@
-// Cards of real sizes, for the tests of several modules.
+// Cards and games for the tests of several modules.
 import random
-import ./cards { Ball, Card, Grid }
+import ./cards { Ball, Card, Grid, winning_sets }
+import ./odds
+import ./schedule { Game }
 
 pub const ticket_grid = Grid { rows: 3, columns: 5 }
 
@@ -13,4 +15,11 @@ pub fn tickets(how_many: Size, seed: u64) -> List<Card> {
   }
 
   dealt
+}
+
+// A game with four balls and one card, which needs this many of them.
+pub fn game_needing(numbers: Size) -> Game {
+  sets = winning_sets([[1, 2, 3, 4]], [List.filled_by(numbers, position => position)])
+  length = odds.of_prize(4, sets) catch _ { panic("one card is never tangled") }
+  Game { name: "{numbers}", prizes: 1, length }
 }
