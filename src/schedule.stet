@@ -2,7 +2,7 @@
 // game's length says nothing about another's.
 import big { Nat }
 import parallel
-import ./chance { Chance }
+import ./chance { Chance, Percent }
 import ./odds { Odds }
 
 pub const longest_time = 24 * 60 * 60 * 1000
@@ -60,4 +60,10 @@ fn Schedule.within_with(self, game: Game, calls: Size) -> Nat {
   }
 
   evenings
+}
+
+// The earliest time from the start by which the games are over with the required chance.
+pub fn Schedule.over_by(self, required: Percent) -> Int? {
+  calls = try @within.find_where(part => Chance { part, whole: @outcomes }.is_at_least(required))
+  calls * @timing.pace + @pauses
 }
