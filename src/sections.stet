@@ -6,6 +6,11 @@ pub table Keyword | has_rows: Bool {
   card            | true
   pattern         | true
   game            | false
+  pace            | false
+  check           | false
+  gap             | false
+  time            | false
+  chance          | false
 }
 
 // `line` is none if the mistake is something that the file leaves out.
