@@ -1,5 +1,11 @@
 # A Friday night with a dozen 90-ball tickets. Each row lists its numbers, without the blanks.
 
+pace 12s     # to sign and show one number
+check 45s    # to check a win and give its prize
+gap 2m       # between games
+time 1h45m
+chance 95%   # of finishing on time
+
 game line, two-lines, house
 game corners
 game letter T

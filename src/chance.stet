@@ -6,6 +6,9 @@ const hundredths_in_all = 10_000
 // A percentage with two decimal places, counted in hundredths: 9550 is 95.5%.
 pub type Percent = Int where 0 <= it <= hundredths_in_all
 
+// The same, for reading and writing.
+pub type Percentage = Decimal(2)
+
 // `part` out of `whole` equally likely outcomes.
 pub data Chance { part: Nat, whole: Nat } where not whole.is_zero(), part.compare(whole) <= 0
 

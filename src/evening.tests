@@ -14,6 +14,11 @@ const every_kind_of_line = """
   or
   .x
   x.
+  pace 9s
+  check 1m
+  gap 2m
+  time 9m
+  chance 90.5%
   game p
   game line, house
   """

@@ -7,9 +7,9 @@ import ./evening { TangledPrize }
 import ./report { Style }
 import ./sections { Mistake }
 
-// Works out when a room's bingo cards will win, and how often prizes are shared.
+// Works out when a room's bingo cards will win and share prizes, and arranges an evening's games.
 data Options {
-  file: cli.File?,                   // the cards and games, or else standard input
+  file: cli.File?,                   // the cards, games and times, or else standard input
   brief: Bool,                       // leave out the call-by-call tables
   exact: Bool,                       // show chances as fractions
   memory: Megabytes = usual_memory,  // roughly how much memory a count may use
@@ -19,6 +19,7 @@ Options is cli.Cli { file as "FILE", memory as "--memory MB" }
 
 table Exit    | code: u8 {
   success     | 0
+  no_program  | 1
   bad_input   | 2
   output_lost | 3
   too_tangled | 4
@@ -50,9 +51,9 @@ fn main() -> u8 {
     }
   }
 
-  io.with_stdout(print => print(output)) catch e {
+  io.with_stdout(print => print(output.text)) catch e {
     return stop(:output_lost, "the output is incomplete: {e}")
   }
 
-  Exit.success.code
+  if output.has_program { Exit.success.code } else { Exit.no_program.code }
 }

@@ -9,6 +9,10 @@ const tiny = """
   card Hamish
     2 3
   game house
+  pace 10s
+  gap 1m
+  time 2m10s
+  chance 90%
 
   """
 
@@ -24,10 +28,17 @@ test "the whole report" with scenarios {
     First won between calls 2 and 4, after 2.9 on average.
     Chance that it's shared: 33.33%
 
-    Call  First win  Won by now  Shared if won now
-       2     33.33%      33.33%                 0%  ████████████████████████
-       3     41.67%      75.00%             20.00%  ██████████████████████████████
-       4     25.00%        100%               100%  ██████████████████
+    Call     Time  First win  Won by now  Shared if won now
+       2  0:00:20     33.33%      33.33%                 0%  ████████████████████████
+       3  0:00:30     41.67%      75.00%             20.00%  ██████████████████████████████
+       4  0:00:40     25.00%        100%               100%  ██████████████████
+
+    Program: 2 games in 0:02:10
+    Chance of finishing on time: 93.75%
+
+    Game  Prizes  Over by (90% sure)
+       1  house              0:00:40
+       2  house              0:02:10
 
     """
   with_tool(() => {
@@ -47,6 +58,35 @@ test "--exact shows fractions, and --brief leaves out the calls" with scenarios 
 test "a prize that's in two games is reported once" with scenarios {
   with_tool(() => {
     expect run_command("", input: "{tiny}game line, house").stdout.count("Prize: house") == 1
+  })
+}
+
+test "if no game fits, no program is offered" with scenarios {
+  with_tool(() => {
+    result = run_command("", input: tiny.replace("2m10s", "39s"))
+    expect result.exit_code == 1 and not result.stdout.contains("Program:")
+    expect result.stdout.ends_with("""
+      No program: no game is 90% sure to finish in 0:00:39
+
+      Prizes  Chance of finishing on time
+      house                        75.00%
+
+      """)
+  })
+}
+
+test "a game lasts until its last prize, and one that's left out is named" with scenarios {
+  // The first number alone is always called within 3 calls, but a house may take 4.
+  input = tiny.replace("game house", "pattern one\nx.\ngame one, house\ngame one")
+  with_tool(() => {
+    expect run_command("", input: input.replace("2m10s", "35s")).stdout.ends_with("""
+         1  one                0:00:30
+
+      No time for: one, house
+
+      """)
+    expect run_command("", input: input.replace("2m10s", "50s\ncheck 5s")).stdout
+      .contains("1  one, house             0:00:50")
   })
 }
 

@@ -1,8 +1,10 @@
 // The text that the host reads.
 import unicode
-import ./chance { Chance, rounded_ratio }
+import ./chance { Chance, Percentage, rounded_ratio }
 import ./games { Prize }
 import ./odds { Odds }
+import ./program { Program, Required }
+import ./schedule { Game, Pace, Schedule, Timing }
 
 const longest_bar = 30
 
@@ -12,7 +14,7 @@ fn Style.show(self, chance: Chance) -> Text {
   if @is_exact { chance.fraction() } else { chance.percent() }
 }
 
-pub fn prize_text(prize: Prize, odds: Odds, style: Style) -> Text {
+pub fn prize_text(prize: Prize, odds: Odds, pace: Pace, style: Style) -> Text {
   average = odds.average_tenths()
   summary = """
     Prize: {prize.name} ({prize.meaning})
@@ -20,14 +22,15 @@ pub fn prize_text(prize: Prize, odds: Odds, style: Style) -> Text {
     Chance that it's shared: {style.show(odds.is_shared())}
 
     """
-  if style.is_brief { summary } else { "{summary}\n{call_table(odds, style)}" }
+  if style.is_brief { summary } else { "{summary}\n{call_table(odds, pace, style)}" }
 }
 
-fn call_table(odds: Odds, style: Style) -> Text {
-  var rows: List<List<Text>> = [["Call", "First win", "Won by now", "Shared if won now"]]
+fn call_table(odds: Odds, pace: Pace, style: Style) -> Text {
+  var rows: List<List<Text>> = [["Call", "Time", "First win", "Won by now", "Shared if won now"]]
   for call in odds.earliest_call()..=odds.latest_call() {
     rows.push([
       "{call}",
+      clock(call * pace),
       style.show(odds.first_on(call)),
       style.show(odds.won_by(call)),
       odds.is_shared_on(call).map(shared => style.show(shared)) else "-",
@@ -35,7 +38,7 @@ fn call_table(odds: Odds, style: Style) -> Text {
     ])
   }
 
-  unicode.format_table(rows, [:right, :right, :right, :right, :left])
+  unicode.format_table(rows, [:right, :right, :right, :right, :right, :left])
 }
 
 // The likeliest call has the longest bar.
@@ -47,3 +50,52 @@ fn bar(odds: Odds, call: Size) -> Text {
 
   "█".repeat(rounded_ratio(odds.first[call], most, longest_bar))
 }
+
+pub fn program_text(
+  program: Program,
+  menu: [Game],
+  timing: Timing,
+  required: Required,
+  style: Style,
+) -> Text {
+  var rows: List<List<Text>> = [["Game", "Prizes", "Over by ({required_text(required)} sure)"]]
+  for at, game in program.games {
+    rows.push(["{at + 1}", game.name, clock(program.over_by[at])])
+  }
+
+  var text =
+    "Program: {program.games.size.with_noun("game", "games")} in {clock(timing.available)}\n"
+  text.add("Chance of finishing on time: {style.show(program.on_time)}\n\n")
+  text.add(unicode.format_table(rows, [:right, :left, :right]))
+  left_out = menu.filter(game => not program.games.any(played => played.name == game.name))
+  if not left_out.is_empty() {
+    text.add("\nNo time for: {left_out.map(game => game.name).join("; ")}\n")
+  }
+
+  text
+}
+
+// Shows how far each game falls short, so that the host can see what to change.
+pub fn no_program_text(menu: [Game], timing: Timing, required: Required, style: Style) -> Text {
+  nothing_yet = Schedule(timing)
+  var rows: List<List<Text>> = [["Prizes", "Chance of finishing on time"]]
+  for game in menu {
+    rows.push([game.name, style.show(nothing_yet.chance_with(game))])
+  }
+
+  "No program: no game is {required_text(required)} sure to finish in {clock(timing.available)}\n\n"
+    + unicode.format_table(rows, [:left, :right])
+}
+
+fn required_text(required: Required) -> Text {
+  "{Percentage.units(required).text().without_trailing_zeros()}%"
+}
+
+// Rounds up to a whole second, so that "over by" stays true.
+fn clock(milliseconds: Int) -> Text {
+  seconds = milliseconds.ceil_div(1000)
+  "{seconds / 3600}:{(seconds / 60 % 60).zero_pad(2)}:{(seconds % 60).zero_pad(2)}"
+}
+
+expect clock(0) == "0:00:00" and clock(59_001) == "0:01:00" and clock(36_610_000) == "10:10:10"
+expect required_text(10_000) == "100%" and required_text(9950) == "99.5%"

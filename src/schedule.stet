@@ -64,6 +64,7 @@ fn Schedule.within_with(self, game: Game, calls: Size) -> Nat {
 
 // The earliest time from the start by which the games are over with the required chance.
 pub fn Schedule.over_by(self, required: Percent) -> Int? {
-  calls = try @within.find_where(part => Chance { part, whole: @outcomes }.is_at_least(required))
+  calls =
+    try @within.find_where(part => Chance { part, whole: copy @outcomes }.is_at_least(required))
   calls * @timing.pace + @pauses
 }

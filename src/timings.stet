@@ -1,10 +1,9 @@
 // Reads the pace, the time available and the required chance from the host's file.
 import time
+import ./chance { Percentage }
 import ./program { Required }
 import ./schedule { Pace, Time, Timing }
 import ./sections { Keyword, Mistake, Section }
-
-type Percentage = Decimal(2)
 
 pub fn read_timing(file: [Section]) -> Timing {
   pace = needed(file, :pace, "12s")

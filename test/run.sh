@@ -21,6 +21,7 @@ expect_text() {
 
 expect_exit 0 "$PROGRAM" "$examples/friday.txt"
 expect_text out 'Prize: two-lines'
+expect_text out 'Program: 6 games in 1:45:00'
 
 expect_exit 2 "$PROGRAM" missing
 expect_text err 'no such file or folder'
