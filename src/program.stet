@@ -1,5 +1,6 @@
 // Arranges the evening's games.
 import ./chance { Chance, Percent }
+import ./on_time { evenings, evenings_within, is_likely_on_time }
 import ./schedule { Game, Schedule, Timing }
 
 // Any number of games would meet a chance of zero.
@@ -10,6 +11,24 @@ pub data Program { games: List<Game>, over_by: List<Int>, on_time: Chance }
 
 // Goes round the host's games in order, and adds each one that still fits, until none does.
 pub fn arrange(menu: [Game], timing: Timing, required: Required) -> Program? {
+  // A program meets the required chance, and the chance that comes with it is the true one.
+  claim if result is some(offer) {
+    is_likely_on_time(offer.games, timing, required)
+      and offer.on_time.part.value() == evenings_within(offer.games, timing, timing.available)
+      and offer.on_time.whole.value() == evenings(offer.games)
+  }
+
+  // It's made of the host's games, and has no room for another at its end.
+  claim if result is some(offer) {
+    offer.games.size > 0 and every game in offer.games { menu.has(game) } and every game in menu {
+      not is_likely_on_time(offer.games + [game], timing, required)
+    }
+  }
+
+  claim if result is none {
+    every game in menu { not is_likely_on_time([game], timing, required) }
+  }
+
   var plan = Schedule(timing), over_by = List<Int>(), on_time: Chance? = none
   loop {
     planned = plan.games.size
@@ -22,6 +41,10 @@ pub fn arrange(menu: [Game], timing: Timing, required: Required) -> Program? {
     }
 
     if plan.games.size == planned { break }
+  }
+
+  prove if on_time is none {
+    every game in menu { plan.games + [game] == [game] }
   }
 
   Program { games: plan.games, over_by, on_time: try on_time }
