@@ -23,13 +23,99 @@ pub spec fn ending_with(earlier: [Game], last: Game, limit: Int, timing: Timing,
 
   if not 0 < limit <= last.length.first.size { return 0 }
   calls = limit - 1
-  gap = if earlier.is_empty() { 0 } else { timing.gap }
-  left = time - calls * timing.pace - last.prizes * timing.check - gap
+  left = time_left(earlier, last, calls, timing, time)
   last.length.first[calls].value() * evenings_within(earlier, timing, left)
     + ending_with(earlier, last, calls, timing, time)
+}
+
+spec fn time_left(earlier: [Game], last: Game, calls: Int, timing: Timing, time: Int) -> Int {
+  gap = if earlier.is_empty() { 0 } else { timing.gap }
+  time - calls * timing.pace - last.prizes * timing.check - gap
 }
 
 // `required` is in hundredths of a percent.
 pub spec fn is_likely_on_time(games: [Game], timing: Timing, required: Int) -> Bool {
   evenings_within(games, timing, timing.available) * 10_000 >= evenings(games) * required
+}
+
+// One evening, told as the number of calls that each game took.
+pub spec fn could_happen(games: [Game], calls: [Size]) -> Bool {
+  calls.size == games.size and every at in 0..games.size {
+    calls[at] < games[at].length.first.size and games[at].length.first[calls[at]].value() > 0
+  }
+}
+
+pub spec fn time_taken(games: [Game], calls: [Size], timing: Timing) -> Int {
+  calls.sum() * timing.pace
+    + games.sum(game => game.prizes) * timing.check
+    + max(games.size - 1, 0) * timing.gap
+}
+
+// A host who asks for 100% can't run late, however the balls fall.
+pub proof fn certain_is_never_late(games: [Game], calls: [Size], timing: Timing) {
+  require is_likely_on_time(games, timing, 10_000), could_happen(games, calls)
+  claim time_taken(games, calls, timing) <= timing.available
+
+  late_evening_is_counted(games, calls, timing, timing.available)
+}
+
+proof fn late_evening_is_counted(games: [Game], calls: [Size], timing: Timing, time: Int) {
+  require could_happen(games, calls)
+  claim if time_taken(games, calls, timing) > time {
+    evenings_within(games, timing, time) < evenings(games)
+  }
+
+  decreases games.size
+
+  at_most_all(games, timing, time)
+  if games.last() is some(last) {
+    spec at = games.size - 1
+    spec left = time_left(games[..at], last, calls[at], timing, time)
+    prove time_taken(games, calls, timing) - time
+        == time_taken(games[..at], calls[..at], timing) - left by {
+      prove calls.sum() == calls[..at].sum() + calls[at]
+      prove games.sum(game => game.prizes) == games[..at].sum(game => game.prizes) + last.prizes
+    }
+
+    late_evening_is_counted(games[..at], calls[..at], timing, left)
+    at_most_their_share(games[..at], last, last.length.first.size, timing, time, calls[at])
+  }
+}
+
+proof fn at_most_all(games: [Game], timing: Timing, time: Int) {
+  claim 0 < evenings(games) and evenings_within(games, timing, time) <= evenings(games)
+  decreases (games.size, 0)
+
+  if games.last() is some(last) {
+    at_most_all(games[..games.size - 1], timing, time)
+    at_most_their_share(games[..games.size - 1], last, last.length.first.size, timing, time, 0)
+  }
+}
+
+// The count falls short of its share if a possible length, `calls`, leaves too little time.
+proof fn at_most_their_share(
+  earlier: [Game],
+  last: Game,
+  limit: Int,
+  timing: Timing,
+  time: Int,
+  calls: Size,
+) {
+  require 0 <= limit <= last.length.first.size
+
+  spec share = evenings(earlier) * last.length.first[..limit].sum(ways => ways.value())
+  spec left = time_left(earlier, last, calls, timing, time)
+  claim ending_with(earlier, last, limit, timing, time) <= share
+  claim if calls < limit
+      and last.length.first[calls].value() > 0
+      and evenings_within(earlier, timing, left) < evenings(earlier) {
+    ending_with(earlier, last, limit, timing, time) < share
+  }
+
+  decreases (earlier.size, limit + 1)
+
+  if limit > 0 {
+    at_most_all(earlier, timing, time_left(earlier, last, limit - 1, timing, time))
+    at_most_their_share(earlier, last, limit - 1, timing, time, calls)
+  }
 }
