@@ -67,15 +67,9 @@ proof fn late_evening_is_counted(games: [Game], calls: [Size], timing: Timing, t
 
   decreases games.size
 
-  at_most_all(games, timing, time)
   if games.last() is some(last) {
     spec at = games.size - 1
     spec left = time_left(games[..at], last, calls[at], timing, time)
-    prove time_taken(games, calls, timing) - time
-        == time_taken(games[..at], calls[..at], timing) - left by {
-      prove calls.sum() == calls[..at].sum() + calls[at]
-      prove games.sum(game => game.prizes) == games[..at].sum(game => game.prizes) + last.prizes
-    }
 
     late_evening_is_counted(games[..at], calls[..at], timing, left)
     at_most_their_share(games[..at], last, last.length.first.size, timing, time, calls[at])

@@ -83,8 +83,6 @@ fn Schedule.within_with(self, game: Game, calls: Size) -> Nat {
 
   var total = Nat.zero()
   for length, ways in game.length.first {
-    invariant total.value() == convolved(game.length.first, @within, calls, length)
-
     if length <= calls { total = total.add(ways.mul(@within[calls - length])) }
   }
 
@@ -116,10 +114,7 @@ proof fn one_more_game(plan: Schedule, game: Game, limit: Int, time: Int) {
   if limit > 0 {
     one_more_game(plan, game, limit - 1, time)
     spec left = for_calls - (limit - 1) * plan.timing.pace
-    prove if for_calls >= 0 { (left >= 0) == (calls >= limit - 1) }
     prove if left >= 0 { left / plan.timing.pace == calls - (limit - 1) }
-    prove evenings_within(plan.games, plan.timing, left + plan.pauses)
-      == look_up(plan.within, plan.timing.pace, left)
   }
 }
 
