@@ -23,6 +23,30 @@ expect_exit 0 "$PROGRAM" "$examples/friday.txt"
 expect_text out 'Prize: two-lines'
 expect_text out 'Program: 6 games in 1:45:00'
 
+# In each of the five tables, "Won by now" never falls and ends at exactly 100%.
+awk '
+  /^Call / { in_table = 1; last = 0; next }
+  in_table && NF == 0 { in_table = 0; tables++; if (shown != "100%") exit 1 }
+  in_table { shown = $4; won = shown; gsub(/[<>%]/, "", won); if (won + 0 < last) exit 1; last = won + 0 }
+  END { if (tables != 5) exit 1 }
+' out
+
+# The most cards, for the longest time.
+sed 's/^time .*/time 24h/' "$examples/friday.txt" > all-day
+expect_exit 0 "$PROGRAM" --brief all-day
+expect_text out 'games in 24:00:00'
+
+sed 's/^time .*/time 5m/' "$examples/friday.txt" > rushed
+expect_exit 1 "$PROGRAM" --brief rushed
+expect_text out 'No program'
+
+{ echo 'game any-line'; sed '/^game/d' "$examples/friday.txt"; } > tangled
+expect_exit 4 "$PROGRAM" --memory 100 tangled
+expect_text err 'overlaps too much'
+
+expect_exit 3 sh -c '"$PROGRAM" "$1" > /dev/full' sh "$examples/friday.txt"
+expect_text err 'the output is incomplete'
+
 expect_exit 2 "$PROGRAM" missing
 expect_text err 'no such file or folder'
 
