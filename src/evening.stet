@@ -22,18 +22,18 @@ pub fn work_out(text: Str, style: Style, memory: Megabytes = usual_memory) -> Re
   required = timings.read_required_chance(file)
 
   var parts = List<Text>(), odds_by_prize = Map<Text, Odds>()
-  for prizes in wanted {
-    for prize in prizes {
+  for game in wanted {
+    for prize in game.prizes {
       if odds_by_prize.has(prize.name) { continue }
       odds_by_prize[prize.name] = count(prize, hall, memory)
       parts.push(report.prize_text(prize, odds_by_prize[prize.name], timing.pace, style))
     }
   }
 
-  menu = wanted.map(prizes => Game {
-    name: prizes.map(prize => prize.name).join(", "),
-    prizes: prizes.size,
-    length: odds_by_prize[prizes[prizes.size - 1].name],
+  menu = wanted.map(game => Game {
+    name: game.prizes.map(prize => prize.name).join(", "),
+    prizes: game.prizes.size,
+    length: odds_by_prize[game.last_prize().name],
   })
 
   offer = program.arrange(menu, timing, required)

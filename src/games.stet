@@ -2,6 +2,7 @@
 import ./cards { Grid, Shape, Standard, WinningSet, winning_sets }
 import ./room { Room }
 import ./sections { Mistake, Row, Section }
+import ./winning { Draw, draw_of, is_complete, is_won }
 
 type Pattern { meaning: Text, shapes: List<Shape> }
 
@@ -9,7 +10,31 @@ type Pattern { meaning: Text, shapes: List<Shape> }
 pub data Prize { name: Text, meaning: Text, sets: List<WinningSet> }
 
 // One run of calls, which goes on until its last prize is won.
-pub type Game = List<Prize> where it.size > 0
+pub type Game { pub readonly prizes: List<Prize> }
+  // However the balls fall, no prize is won before one that's listed ahead of it.
+  claim @prizes.size > 0 and are_won_in_order(@prizes)
+
+spec fn are_won_in_order(prizes: [Prize]) -> Bool {
+  every later in 0..prizes.size {
+    every earlier in 0..later { never_comes_before(prizes[later], prizes[earlier]) }
+  }
+}
+
+spec fn never_comes_before(prize: Prize, other: Prize) -> Bool {
+  every draw: Draw {
+    if is_won(prize.sets, draw.called) { is_won(other.sets, draw.called) }
+  }
+}
+
+// The prize that a game is timed by.
+pub fn Game.last_prize(self) -> read Prize {
+  // It's won just when all of the game's prizes are.
+  claim every draw: Draw {
+    is_won(result.sets, draw.called) == every prize in @prizes { is_won(prize.sets, draw.called) }
+  }
+
+  @prizes[@prizes.size - 1]
+}
 
 pub fn read(file: [Section], room: Room) -> List<Game> {
   patterns = read_patterns(file, room.grid)
@@ -69,6 +94,8 @@ fn read_shape(rows: [Row], section: Section, grid: Grid) -> Shape {
 fn read_game(section: Section, patterns: Map<Text, Pattern>, room: Room) -> Game {
   var prizes = List<Prize>()
   for written in section.value.split(',') {
+    invariant are_won_in_order(prizes)
+
     prize = read_prize(written.trim(), section, patterns, room)
     if prizes.any(earlier => earlier.name == prize.name) {
       fail section.mistake("\"{prize.name}\" is in this game twice")
@@ -81,7 +108,7 @@ fn read_game(section: Section, patterns: Map<Text, Pattern>, room: Room) -> Game
     prizes.push(prize)
   }
 
-  Game(prizes)
+  Game { prizes }
 }
 
 fn read_prize(name: Str, section: Section, patterns: Map<Text, Pattern>, room: Room) -> Prize {
@@ -101,5 +128,9 @@ fn read_prize(name: Str, section: Section, patterns: Map<Text, Pattern>, room: R
 
 // A game lasts as long as its last prize only if its prizes are always won in order.
 fn could_come_before(prize: Prize, other: Prize) -> Bool {
+  claim result == not never_comes_before(prize, other)
+
+  // If it can come first, it does when just one of its sets has been called.
+  prove every set in prize.sets { is_complete(set, draw_of(set).called) }
   prize.sets.any(set => not other.sets.any(smaller => set.numbers.has_all(smaller.numbers)))
 }

@@ -11,12 +11,13 @@ fn refusal(text: Str) -> Text {
 
 test "a game may have several prizes" {
   games = games_on_one_card("game corners\ngame line, two-lines,house")
-  expect games.map(game => game.map(prize => prize.name))
+  expect games.map(game => game.prizes.map(prize => prize.name))
     == [["corners"], ["line", "two-lines", "house"]]
 }
 
 test "a drawn pattern is won by any of its shapes" {
-  prize = games_on_one_card("game big V\npattern big V\nx . X\n. x .\nor\n.x.\nx.x")[0][0]
+  games = games_on_one_card("game big V\npattern big V\nx . X\n. x .\nor\n.x.\nx.x")
+  prize = games[0].last_prize()
   expect prize.meaning == "any of 2 drawn shapes"
   expect prize.sets.map(set => set.numbers.list()) == [[1, 3], [2, 4, 6]]
 }
@@ -39,6 +40,20 @@ test "a game that can't be played is refused" {
   expect refusal("game house, line") == "4: \"line\" could be won before \"house\""
   expect refusal("game p\npattern p\n...\n{each("...", ".x.")}")
     == "4: \"p\" would be won before the first call"
+}
+
+test "a prize is refused if even one of its shapes could come first" {
+  // A row would win both, but a column wins only any-line.
+  expect refusal("game line, any-line") == "4: \"any-line\" could be won before \"line\""
+  expect refusal("game any-line, line") == "accepted"
+}
+
+test "each prize is compared with the one just ahead of it" {
+  file = sections.split("card\n1\n2\n3\ngame line, house, two-lines")
+  expect read(file, room.read(file)) fails Mistake {
+    message: "\"two-lines\" could be won before \"house\"",
+    ..,
+  }
 }
 
 test "two lines can't be won on a card with one row" {
