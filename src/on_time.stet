@@ -34,8 +34,19 @@ spec fn time_left(earlier: [Game], last: Game, calls: Int, timing: Timing, time:
 }
 
 // `required` is in hundredths of a percent.
+pub spec fn is_likely_within(games: [Game], timing: Timing, time: Int, required: Int) -> Bool {
+  evenings_within(games, timing, time) * 10_000 >= evenings(games) * required
+}
+
 pub spec fn is_likely_on_time(games: [Game], timing: Timing, required: Int) -> Bool {
-  evenings_within(games, timing, timing.available) * 10_000 >= evenings(games) * required
+  is_likely_within(games, timing, timing.available, required)
+}
+
+// `time` is the first moment at which the games are over with the required chance.
+pub spec fn is_over_by(games: [Game], timing: Timing, time: Int, required: Int) -> Bool {
+  0 <= time <= timing.available
+    and is_likely_within(games, timing, time, required)
+    and every earlier in 0..time { not is_likely_within(games, timing, earlier, required) }
 }
 
 // One evening, told as the number of calls that each game took.

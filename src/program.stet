@@ -1,6 +1,6 @@
 // Arranges the evening's games.
 import ./chance { Chance, Percent }
-import ./on_time { evenings, evenings_within, is_likely_on_time }
+import ./on_time { evenings, evenings_within, is_likely_on_time, is_over_by }
 import ./schedule { Game, Schedule, Timing }
 
 // Any number of games would meet a chance of zero.
@@ -8,6 +8,11 @@ pub type Required = Percent where it > 0
 
 // `over_by[n]` is the time by which `games[n]` has ended, with the required chance.
 pub data Program { games: List<Game>, over_by: List<Int>, on_time: Chance }
+
+spec fn are_over_by(games: [Game], timing: Timing, times: [Int], required: Int) -> Bool {
+  times.size == games.size
+    and every at in 0..games.size { is_over_by(games[..at + 1], timing, times[at], required) }
+}
 
 // Goes round the host's games in order, and adds each one that still fits, until none does.
 pub fn arrange(menu: [Game], timing: Timing, required: Required) -> Program? {
@@ -25,14 +30,21 @@ pub fn arrange(menu: [Game], timing: Timing, required: Required) -> Program? {
     }
   }
 
+  // Each game is over by its time with the required chance, and no earlier time would do.
+  claim if result is some(offer) { are_over_by(offer.games, timing, offer.over_by, required) }
+
   claim if result is none {
     every game in menu { not is_likely_on_time([game], timing, required) }
   }
 
   var plan = Schedule(timing), over_by = List<Int>(), on_time: Chance? = none
   loop {
+    invariant are_over_by(plan.games, timing, over_by, required)
+
     planned = plan.games.size
     for game in menu {
+      invariant are_over_by(plan.games, timing, over_by, required)
+
       chance = plan.chance_with(game)
       if not chance.is_at_least(required) { continue }
       plan.add(game)

@@ -4,7 +4,7 @@ import big { Nat }
 import parallel
 import ./chance { Chance, Percent }
 import ./odds { Odds }
-import ./on_time { ending_with, evenings, evenings_within }
+import ./on_time { ending_with, evenings, evenings_within, is_likely_on_time, is_over_by }
 
 pub const longest_time = 24 * 60 * 60 * 1000
 
@@ -120,6 +120,10 @@ proof fn one_more_game(plan: Schedule, game: Game, limit: Int, time: Int) {
 
 // The earliest time from the start by which the games are over with the required chance.
 pub fn Schedule.over_by(self, required: Percent) -> Int? {
+  claim if required > 0 and is_likely_on_time(@games, @timing, required) {
+    result is some(time) and is_over_by(@games, @timing, time, required)
+  }
+
   calls =
     try @within.find_where(part => Chance { part, whole: copy @outcomes }.is_at_least(required))
   calls * @timing.pace + @pauses
