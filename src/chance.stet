@@ -24,15 +24,35 @@ pub fn Chance.is_at_least(self, percent: Percent) -> Bool {
 
 fn scaled(number: Nat, factor: Size) -> Nat { number.mul(Nat.from_u64(u64(factor))) }
 
+// `rounded` is within a half of `dividend / divisor`, and is the larger if two numbers are.
+spec fn is_nearest(rounded: Int, dividend: Int, divisor: Int) -> Bool {
+  (2 * rounded - 1) * divisor <= 2 * dividend < (2 * rounded + 1) * divisor
+}
+
 // Returns `dividend / divisor` in units of `1 / scale`, with a half rounded up.
 pub fn rounded_ratio(dividend: Nat, divisor: Nat, scale: Size) -> Int {
+  claim is_nearest(result, dividend.value() * scale, divisor.value())
+
   doubled = scaled(dividend, 2 * scale).add(divisor).div_rem(scaled(divisor, 2))
   quotient = doubled?.quotient.to_u64() else panic("a ratio is small, and its divisor isn't 0")
   Int(quotient)
 }
 
-// Only an impossible thing is shown as 0%, and only a certain one as 100%.
 pub fn Chance.percent(self) -> Text {
+  // Only an impossible thing is shown as 0%, and only a certain one as 100%.
+  claim (result == "0%") == (@part.value() == 0) and result != "0.00%"
+  claim (result == "100%") == (@part.value() == @whole.value()) and result != "100.00%"
+
+  // Any other chance is shown as a true bound, or as the nearest of 0.01% to 99.99%.
+  claim if 0 < @part.value() < @whole.value() {
+    (result == "<0.01%" and @part.value() * 10_000 < @whole.value())
+      or (result == ">99.99%" and @part.value() * 10_000 > @whole.value() * 9999)
+      or any shown in 1..=9999 {
+        is_nearest(shown, @part.value() * 10_000, @whole.value())
+          and result == "{shown / 100}.{(shown % 100).zero_pad(2)}%"
+      }
+  }
+
   if @is_impossible() { return "0%" }
   if @is_certain() { return "100%" }
   match rounded_ratio(@part, @whole, hundredths_in_all) {
@@ -44,6 +64,9 @@ pub fn Chance.percent(self) -> Text {
 
 // Returns the fraction in its lowest terms.
 pub fn Chance.fraction(self) -> Text {
+  claim (result == "0") == (@part.value() == 0)
+  claim (result == "1") == (@part.value() == @whole.value())
+
   if @is_impossible() { return "0" }
   if @is_certain() { return "1" }
   common = @part.gcd(@whole)
@@ -51,6 +74,8 @@ pub fn Chance.fraction(self) -> Text {
 }
 
 pub fn divide_exactly(dividend: Nat, divisor: Nat) -> Nat {
+  claim divisor.value() > 0 and result.value() * divisor.value() == dividend.value()
+
   division = dividend.div_rem(divisor) else panic("the divisor isn't 0")
   if not division.remainder.is_zero() { panic("the division leaves no remainder") }
   division.quotient

@@ -16,6 +16,21 @@ test "rounding never makes a thing look certain or impossible" {
   expect chance(7, 7).percent() == "100%"
 }
 
+test "a chance that's one in 2^200 from the end still isn't shown as 0% or 100%" {
+  one = Nat.from_u64(1)
+  whole = one.shl(200)
+  expect Chance { part: one, whole }.percent() == "<0.01%"
+  expect Chance { part: whole.checked_sub(one) else one, whole }.percent() == ">99.99%"
+}
+
+test "each percentage is shown for just the chances that are nearest to it" {
+  for hundredths in 1..=9999 {
+    for millionths in [hundredths * 100 - 50, hundredths * 100 + 49] {
+      expect chance(u64(millionths), 1_000_000).percent() == "{Percentage.units(hundredths)}%"
+    }
+  }
+}
+
 test "a fraction is in its lowest terms" {
   expect chance(6, 8).fraction() == "3/4"
   expect chance(0, 8).fraction() == "0"
