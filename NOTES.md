@@ -35,6 +35,7 @@
 - A pattern that needs no calls, such as a free square alone, is refused.
 - The required chance is from 0.01% to 100%, with at most two decimal places.
 - Percentages are rounded to the nearest 0.01%, but show as <0.01% or >99.99% in place of a false 0%
-  or 100%. Times are rounded up to the second.
+  or 100%. Times are rounded up to the second, except that the time in which no game fits is rounded
+  down.
 - A prize's table runs from the first call that can win to the last. Its Time column counts only
   the calls, and not the checks of earlier prizes.

@@ -75,6 +75,14 @@ test "if no game fits, no program is offered" with scenarios {
   })
 }
 
+test "the time in which nothing fits isn't rounded up to one in which a game does" with scenarios {
+  with_tool(() => {
+    expect run_command("", input: tiny.replace("2m10s", "40s")).exit_code == 0
+    expect run_command("", input: tiny.replace("2m10s", "39.5s")).stdout
+      .contains("no game is 90% sure to finish in 0:00:39\n")
+  })
+}
+
 test "a game lasts until its last prize, and one that's left out is named" with scenarios {
   // The first number alone is always called within 3 calls, but a house may take 4.
   input = tiny.replace("game house", "pattern one\nx.\ngame one, house\ngame one")

@@ -83,7 +83,9 @@ pub fn no_program_text(menu: [Game], timing: Timing, required: Required, style: 
     rows.push([game.name, style.show(nothing_yet.chance_with(game))])
   }
 
-  "No program: no game is {required_text(required)} sure to finish in {clock(timing.available)}\n\n"
+  // This is rounded down, since a game might fit in the next whole second.
+  available = clock(timing.available - timing.available % 1000)
+  "No program: no game is {required_text(required)} sure to finish in {available}\n\n"
     + unicode.format_table(rows, [:left, :right])
 }
 
