@@ -1,3 +1,5 @@
+import random
+import ./played { Evening, Pattern, SmallCard }
 import ./sections { Mistake }
 
 const every_kind_of_line = """
@@ -29,4 +31,51 @@ test "a damaged file is refused or worked out, with no panic" (position: u16, ne
   index = Int(position) % input.size
   if new_byte is some(byte) { input[index] = byte } else { input.truncate(index) }
   _ = work_out(input.utf8_lossy(), Style {}) catch Mistake(_) { return }
+}
+
+fn random_card(edit rng: random.Rng) -> SmallCard {
+  var numbers = List.filled_by(played.balls, at => at + 1)
+  rng.shuffle(edit numbers)
+  [numbers[0], numbers[1], numbers[2], if rng.below(4) == 0 { 0 } else { numbers[3] }]
+}
+
+fn random_game(edit rng: random.Rng) -> List<Pattern> {
+  var prizes = Pattern.all.filter(_ => rng.below(2) == 0)
+  if rng.below(8) == 0 { rng.shuffle(edit prizes) }
+  if prizes.is_empty() { [:line] } else { prizes }
+}
+
+// A game takes at least 10s, so there are few enough of them to count their orders in an Int.
+fn random_evening(edit rng: random.Rng) -> Evening {
+  cards = 1 + rng.below(4)
+  games = 1 + rng.below(3)
+  Evening {
+    cards: List.filled_by(cards, _ => random_card(edit rng)),
+    games: List.filled_by(games, _ => random_game(edit rng)),
+    pace: 10 + rng.below(3),
+    check: rng.below(4),
+    gap: rng.below(6),
+    available: 20 + rng.below(70),
+    required: min(1 + rng.below(120), 100),
+  }
+}
+
+fn plain_lines(text: Str) -> List<Text> {
+  text.replace("█", "")
+    .lines()
+    .map(line => line.words().list().join(" "))
+    .filter(line => line != "")
+}
+
+test "the whole report matches a room in which every order of the balls is played" (seed: u64) {
+  var rng = random.new(seed)
+  evening = random_evening(edit rng)
+  if evening.has_prizes_out_of_order() {
+    expect work_out(evening.file(), Style {}) fails Mistake { line: some(_), .. }
+    return
+  }
+
+  output = work_out(evening.file(), Style { is_exact: true })
+  expect plain_lines(output.text) == evening.report()
+  expect output.has_program == not evening.program().is_empty()
 }

@@ -55,6 +55,15 @@ test "--exact shows fractions, and --brief leaves out the calls" with scenarios 
   })
 }
 
+test "--exact rounds no chance, with a program or without one" with scenarios {
+  with_tool(() => {
+    exact = run_command("tiny --exact").stdout
+    expect exact.contains("Chance that it's shared: 1/3\n")
+    expect exact.contains("Chance of finishing on time: 15/16\n")
+    expect run_command("--exact", input: tiny.replace("2m10s", "39s")).stdout.ends_with(" 3/4\n")
+  })
+}
+
 test "a prize that's in two games is reported once" with scenarios {
   with_tool(() => {
     expect run_command("", input: "{tiny}game line, house").stdout.count("Prize: house") == 1

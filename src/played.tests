@@ -1,0 +1,200 @@
+// A slow and obvious version of the whole command, for a room with five balls. It plays every order
+// of the balls, and shares no code with the real one.
+
+pub const balls = 5
+
+// Two rows of two squares. 0 is a free square.
+pub type SmallCard = [Int; 4]
+
+pub table Pattern | title: Str | meaning: Str {
+  any_line        | "any-line" | "any row, column or diagonal"
+  line            | "line"     | "any one row"
+  first           | "first"    | "as drawn"
+  house           | "house"    | "every number"
+}
+
+// Times are in seconds, and `required` is in percent.
+pub data Evening {
+  cards: List<SmallCard>,
+  games: List<List<Pattern>>,
+  pace: Int,
+  check: Int,
+  gap: Int,
+  available: Int,
+  required: Int,
+}
+
+fn title(game: [Pattern]) -> Text { game.map(prize => prize.title).join(", ") }
+
+pub fn Evening.file(self) -> Text {
+  var text = "balls {balls}\npattern first\nx .\n. .\n"
+  text.add("pace {@pace}s\ncheck {@check}s\ngap {@gap}s\ntime {@available}s\nchance {@required}%\n")
+  for game in @games { text.add("game {title(game)}\n") }
+  for card in @cards {
+    squares = card.map(number => if number == 0 { "*" } else { "{number}" })
+    text.add("card\n{squares[0]} {squares[1]}\n{squares[2]} {squares[3]}\n")
+  }
+
+  text
+}
+
+fn every_order() -> List<List<Int>> {
+  var built: List<List<Int>> = [[]]
+  for ball in 1..=balls {
+    built = built.flat_map(order => List.filled_by(ball, at => order[..at] + [ball] + order[at..]))
+  }
+
+  built
+}
+
+const orders = every_order()
+
+fn has_won(card: SmallCard, pattern: Pattern, called: [Int]) -> Bool {
+  marked = card.map(number => number == 0 or called.has(number))
+  match pattern {
+    :any_line => marked.count(is_marked => is_marked) >= 2
+    :line => (marked[0] and marked[1]) or (marked[2] and marked[3])
+    :first => marked[0]
+    :house => marked.all(is_marked => is_marked)
+  }
+}
+
+data Win { call: Int, is_shared: Bool }
+
+// The first win in each order of the balls.
+fn Evening.wins(self, pattern: Pattern) -> List<Win> {
+  orders.map(order => {
+    var call = 0
+    while not @cards.any(card => has_won(card, pattern, order[..call])) { call += 1 }
+    Win { call, is_shared: @cards.count(card => has_won(card, pattern, order[..call])) > 1 }
+  })
+}
+
+// Whether some order wins one of a game's prizes before one that's listed ahead of it.
+pub fn Evening.has_prizes_out_of_order(self) -> Bool {
+  for game in @games {
+    for at in 1..game.size {
+      earlier = @wins(game[at - 1])
+      for order, win in @wins(game[at]) {
+        if win.call < earlier[order].call { return true }
+      }
+    }
+  }
+
+  false
+}
+
+// Counts the evenings by when they end. A game goes on until all of its prizes have been won.
+fn Evening.endings(self, games: [List<Pattern>]) -> Map<Int, Int> {
+  var endings = Map.of_pairs([(-@gap, 1)])
+  for game in games {
+    var lengths = List.filled(orders.size, 0), next = Map<Int, Int>()
+    for prize in game {
+      for order, win in @wins(prize) { lengths[order] = max(lengths[order], win.call) }
+    }
+
+    for ending, evenings in endings {
+      for calls in lengths {
+        next.get_or_insert(ending + @gap + calls * @pace + game.size * @check, 0) += evenings
+      }
+    }
+
+    endings = next
+  }
+
+  endings
+}
+
+fn ended_by(endings: Map<Int, Int>, time: Int) -> Int {
+  endings.filter((ending, _) => ending <= time).values().sum()
+}
+
+// The earliest that the games are over with the required chance, if that's on time.
+fn Evening.over_by(self, games: [List<Pattern>]) -> Int? {
+  endings = @endings(games)
+  endings.keys().sorted().first_where(time => {
+    time <= @available
+      and i128(ended_by(endings, time)) * 100 >= i128(endings.values().sum()) * @required
+  })
+}
+
+fn Evening.on_time(self, games: [List<Pattern>]) -> Text {
+  endings = @endings(games)
+  fraction(ended_by(endings, @available), endings.values().sum())
+}
+
+pub fn Evening.program(self) -> List<List<Pattern>> {
+  var program = List<List<Pattern>>(), skipped = 0, turn = 0
+  while skipped < @games.size {
+    game = @games[turn % @games.size]
+    turn += 1
+    skipped += 1
+    if @over_by(program + [game]) is not none {
+      program.push(game)
+      skipped = 0
+    }
+  }
+
+  program
+}
+
+fn fraction(part: Int, whole: Int) -> Text {
+  if part % whole == 0 { return "{part / whole}" }
+  "{part / part.gcd(whole)}/{whole / part.gcd(whole)}"
+}
+
+fn clock(seconds: Int) -> Text {
+  "0:{(seconds / 60).zero_pad(2)}:{(seconds % 60).zero_pad(2)}"
+}
+
+fn Evening.prize_lines(self, prize: Pattern) -> List<Text> {
+  wins = @wins(prize)
+  calls = wins.map(win => win.call).sorted()
+  (earliest, latest) = (calls[0], calls[calls.size - 1])
+  tenths = (calls.sum() * 10 + calls.size / 2) / calls.size
+  var lines: List<Text> = [
+    "Prize: {prize.title} ({prize.meaning})",
+    "First won between calls {earliest} and {latest}, after {tenths / 10}.{tenths % 10} on average.",
+    "Chance that it's shared: {fraction(wins.count(win => win.is_shared), wins.size)}",
+    "Call Time First win Won by now Shared if won now",
+  ]
+  for call in earliest..=latest {
+    now = wins.filter(win => win.call == call)
+    by_now = fraction(wins.count(win => win.call <= call), wins.size)
+    shared = fraction(now.count(win => win.is_shared), now.size)
+    lines.push("{call} {clock(call * @pace)} {fraction(now.size, wins.size)} {by_now} {shared}")
+  }
+
+  lines
+}
+
+fn Evening.program_lines(self) -> List<Text> {
+  program = @program()
+  if program.is_empty() {
+    return [
+      "No program: no game is {@required}% sure to finish in {clock(@available)}",
+      "Prizes Chance of finishing on time",
+    ] + @games.map(game => "{title(game)} {@on_time([game])}")
+  }
+
+  var lines: List<Text> = [
+    "Program: {program.size.with_noun("game", "games")} in {clock(@available)}",
+    "Chance of finishing on time: {@on_time(program)}",
+    "Game Prizes Over by ({@required}% sure)",
+  ]
+  for at, game in program {
+    time = @over_by(program[..at + 1]) else panic("the game was added because it fits")
+    lines.push("{at + 1} {title(game)} {clock(time)}")
+  }
+
+  left_out = @games.filter(game => not program.has(game)).map(game => title(game))
+  if not left_out.is_empty() { lines.push("No time for: {left_out.join("; ")}") }
+  lines
+}
+
+// The report with --exact, without its bars, blank lines and padding.
+pub fn Evening.report(self) -> List<Text> {
+  var prizes = List<Pattern>()
+  for prize in @games.flat_map(game => game) { prizes.push_unique(prize) }
+  prizes.flat_map(prize => @prize_lines(prize)) + @program_lines()
+}
