@@ -17,20 +17,41 @@ pub type Shape = List<Size>
 // A card wins once all of these numbers have been called.
 pub data WinningSet { card: Size, numbers: BitSet }
 
-pub fn winning_sets(cards: [Card], shapes: [Shape]) -> List<WinningSet> {
-  var sets = List<WinningSet>()
-  for card, squares in cards {
-    for shape in shapes {
-      var numbers = BitSet.new()
-      for position in shape {
-        if squares[position] is some(number) { numbers.add(number) }
-      }
+// These are just the numbers that the shape covers on the card.
+spec fn are_covered(numbers: BitSet, squares: Card, shape: [Size]) -> Bool {
+  every number: Size {
+    numbers.has(number) == any at in shape { squares.get(at) is some(some(n)) and n == number }
+  }
+}
 
-      sets.push(WinningSet { card, numbers })
-    }
+// There's a set for each shape on each card, and no other.
+pub spec fn are_sets_for(sets: [WinningSet], cards: [Card], shapes: [Shape]) -> Bool {
+  sets.size == cards.size * shapes.size and every at, set in sets {
+    set.card == at / shapes.size
+      and are_covered(set.numbers, cards[set.card], shapes[at % shapes.size])
+  }
+}
+
+pub fn winning_sets(cards: [Card], shapes: [Shape]) -> List<WinningSet> {
+  claim are_sets_for(result, cards, shapes)
+
+  List.filled_by(cards.size * shapes.size, at => {
+    card = at / shapes.size
+    WinningSet { card, numbers: covered_numbers(cards[card], shapes[at % shapes.size]) }
+  })
+}
+
+fn covered_numbers(squares: Card, shape: Shape) -> BitSet {
+  claim are_covered(result, squares, shape)
+
+  var numbers = BitSet.new()
+  for done, position in shape {
+    invariant are_covered(numbers, squares, shape[..done])
+
+    if squares[position] is some(number) { numbers.add(number) }
   }
 
-  sets
+  numbers
 }
 
 // The patterns that the host needn't draw.

@@ -4,7 +4,19 @@ import ./sections { Mistake, Row, Section }
 
 const usual_balls = 90
 
-pub data Room { balls: Ball, grid: Grid, cards: List<Card> }
+pub type Room { pub readonly balls: Ball, pub readonly grid: Grid, pub readonly cards: List<Card> }
+  claim 1 <= @cards.size <= 12 and every card in @cards { is_playable(card, @grid, @balls) }
+
+// The card fills the grid, and each of its numbers is in the bag and is on it only once.
+spec fn is_playable(card: Card, grid: Grid, balls: Int) -> Bool {
+  card.size == grid.rows * grid.columns and has_sound_numbers(card, balls)
+}
+
+spec fn has_sound_numbers(card: Card, balls: Int) -> Bool {
+  every at, square in card {
+    if square is some(number) { number <= balls and not card[..at].has(square) }
+  }
+}
 
 pub fn read(file: [Section]) -> Room {
   balls = read_balls(file)
@@ -28,13 +40,21 @@ fn read_ball(word: Str) -> Ball? { Ball.of(try word.parse_digits(10)) }
 
 // Cards have to be the same size, which catches a number or a row that was left out.
 fn read_card(section: Section, grid: Grid, balls: Ball) -> Card {
+  claim if succeeds { is_playable(result, grid, balls) }
+
   if section.rows.size != grid.rows {
     fail section.mistake("this card needs {grid.rows.with_noun("row", "rows")}, like the first")
   }
 
   var card = Card()
-  for row in section.rows {
+  for down, row in section.rows {
+    invariant card.size == down * grid.columns and has_sound_numbers(card, balls)
+
     for word in row.text.words() {
+      invariant card.size + _rest.remaining().size
+        == down * grid.columns + row.text.word_list().size
+      invariant has_sound_numbers(card, balls)
+
       square = read_square(word, row, balls)
       if square is some(number) and card.has(square) {
         fail row.mistake("{number} is on this card twice")
