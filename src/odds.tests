@@ -2,6 +2,9 @@ import bitset { BitSet }
 import random
 import ./cards { Card, Standard, winning_sets }
 import ./counting { binomials }
+import ./groups { group_numbers }
+import ./ordering { cheap_order }
+import ./recount { Checksums, checksum }
 import ./samples
 
 fn ticket_sets(tickets: [Card], pattern: Standard) -> List<WinningSet> {
@@ -62,6 +65,34 @@ test "a dozen tickets' house matches inclusion and exclusion" {
     expected = Chance { part: natural(won[call]), whole: natural(draws) }
     expect odds.won_by(call).fraction() == expected.fraction()
   }
+}
+
+// How many of `all` equally likely things have this chance.
+fn Chance.share_of(self, all: i128) -> i128 {
+  share = divide_exactly(@part.mul(natural(all)), @whole)
+  share.to_integer().to_i128() else panic("a share is at most the whole")
+}
+
+test "each call's odds for a dozen tickets match a second, exact count" {
+  set_time_limit(120s)
+  pattern = each(Standard.line, Standard.two_lines, Standard.house, Standard.corners)
+  sets = ticket_sets(samples.tickets(12, 4), pattern)
+  odds = of_prize(90, sets)
+  var no_winner = List<i128>(), sole_winner = List<i128>(), shared = Nat.zero()
+  for call, draws in binomials(90) {
+    no_winner.push(draws - odds.won_by(call).share_of(draws))
+    wins = odds.first_on(call).share_of(draws * call)
+    ties = odds.is_shared_on(call)?.share_of(wins) else 0
+    sole_winner.push(wins - ties)
+    if call > 0 {
+      shared = shared.add(natural(ties).mul(factorial(call - 1)).mul(factorial(90 - call)))
+    }
+  }
+
+  order = cheap_order(group_numbers(90, sets), sets).flat_map(group => group.numbers.list())
+  expect recount.count(order, sets, 12)
+    == Checksums { no_winner: checksum(no_winner), sole_winner: checksum(sole_winner) }
+  expect odds.is_shared().fraction() == Chance { part: shared, whole: factorial(90) }.fraction()
 }
 
 // Plays one game, and returns its winning call and whether the prize was shared.
