@@ -8,9 +8,9 @@
 // on that card. So when a partial draw first completes a set, the count picks the last ball from
 // it. That card's sets that need the ball may then complete or not, so they're dropped, and no
 // other set may complete.
-import bitset { BitSet }
 import ./cards { Ball, WinningSet }
-import ./groups { Group, group_numbers, sets_where }
+import ./groups { Group, group_numbers }
+import ./mask { Mask }
 import ./ordering { cheap_order }
 
 // Counts by the number of balls called. With 90 balls, they stay below 2^94.
@@ -31,16 +31,16 @@ pub data Tally {
   sole_winner: Counts,
 }
 
-// The counts of partial draws, by the bits of their live sets.
-type Draws = Map<List<u64>, Counts>
+// The counts of partial draws, by their live sets.
+type Draws = Map<Mask, Counts>
 
 type PartialDraws { no_winner: Draws = Draws(), sole_winner: Draws = Draws() }
 
 // What one group does to each partial draw.
 type Step {
-  needed_by: BitSet,
+  needed_by: Mask,
   // The sets that need no numbers from later groups.
-  finishes: BitSet,
+  finished: Mask,
   // The ways to call the whole group, and to leave some of it uncalled.
   all_called: Counts,
   some_uncalled: Counts,
@@ -48,15 +48,22 @@ type Step {
   max_entries: Int,
 }
 
-fn Step.new(group: Group, sets: [WinningSet], decided: BitSet, memory: Megabytes) -> Step {
-  size = group.numbers.count()
+fn Step.new(
+  group: Group,
+  later: [Group],
+  sets: [WinningSet],
+  balls: Ball,
+  memory: Megabytes,
+) -> Step {
+  size = group.numbers.size
+  undecided = later.flat_map(each => each.numbers)
 
   // An entry has its counts, its key and about 100 bytes of bookkeeping. Half of the memory is left
   // for the previous step's entries.
-  entry_bytes = 16 * (decided.count() + 1) + sets.size / 8 + 100
+  entry_bytes = 16 * (balls - undecided.size + 1) + sets.size / 8 + 100
   Step {
     needed_by: group.needed_by,
-    finishes: common(sets_where(sets, set => decided.has_all(set.numbers)), group.needed_by),
+    finished: Mask.of(sets, set => not undecided.any(number => set.numbers.has(number))),
     all_called: List.filled_by(size + 1, called => if called == size { i128(1) } else { 0 }),
     some_uncalled: binomials(size)[..size] + [0],
     max_entries: memory * 1_000_000 / 2 / entry_bytes,
@@ -74,11 +81,10 @@ pub fn count_draws(balls: Ball, sets: [WinningSet], memory: Megabytes = usual_me
   require sets.all(set => not set.numbers.is_empty())
 
   groups = cheap_order(group_numbers(balls, sets), sets)
-  var partial = PartialDraws {}, decided = BitSet.new()
-  partial.no_winner[sets_where(sets, _ => true).key()] = [1]
-  for group in groups {
-    decided.add_all(group.numbers)
-    partial = partial.advance(Step(group, sets, decided, memory), sets, groups)
+  var partial = PartialDraws {}
+  partial.no_winner[Mask.of(sets, _ => true)] = [1]
+  for at, group in groups {
+    partial = partial.advance(Step(group, groups[at + 1..], sets, balls, memory), sets, groups)
   }
 
   Tally {
@@ -95,17 +101,15 @@ fn PartialDraws.advance(
 ) -> PartialDraws {
   PartialDraws { no_winner, sole_winner } = take self
   var next = PartialDraws {}
-  for (bits, counts) in take sole_winner.into_list() {
-    add_without_a_win(edit next.sole_winner, BitSet.of_words(bits), counts, step)
+  for (alive, counts) in take sole_winner.into_list() {
+    add_without_a_win(edit next.sole_winner, alive, counts, step)
     next.check_size(step)
   }
 
-  for (bits, counts) in take no_winner.into_list() {
-    alive = BitSet.of_words(bits)
+  for (alive, counts) in take no_winner.into_list() {
     add_without_a_win(edit next.no_winner, alive, counts, step)
-    for dropped, choices in last_balls(alive, step, sets, groups) {
-      ways = step.all_called.map(count => count * choices)
-      add_draws(edit next.sole_winner, without(copy alive, BitSet.of_words(dropped)), counts, ways)
+    for left, choices in last_balls(alive, step, sets, groups) {
+      add_draws(edit next.sole_winner, left, counts, step.all_called.map(count => count * choices))
     }
 
     next.check_size(step)
@@ -119,46 +123,33 @@ fn PartialDraws.check_size(self, step: Step) {
 }
 
 // Extends the partial draws in each way that completes none of their live sets.
-fn add_without_a_win(edit draws: Draws, alive: BitSet, counts: [i128], step: Step) {
-  add_draws(edit draws, without(alive, step.needed_by), counts, step.some_uncalled)
-  if not alive.has_any(step.finishes) { add_draws(edit draws, alive, counts, step.all_called) }
+fn add_without_a_win(edit draws: Draws, alive: Mask, counts: [i128], step: Step) {
+  add_draws(edit draws, alive.without(step.needed_by), counts, step.some_uncalled)
+  if alive.first_common(step.finished) is none {
+    add_draws(edit draws, alive, counts, step.all_called)
+  }
 }
 
 // If calling the step's whole group makes just one card win, this counts the numbers that could be
-// the last ball, by the bits of that card's sets that need them.
-fn last_balls(
-  alive: BitSet,
-  step: Step,
-  sets: [WinningSet],
-  groups: [Group],
-) -> Map<List<u64>, Int> {
-  var choices = Map<List<u64>, Int>()
-  complete = common(alive, step.finishes)
-  first = complete.first_from(0) else return choices
-  on_card = sets_where(sets, set => set.card == sets[first].card)
+// the last ball, by the live sets that are left when that card's sets that need them are dropped.
+fn last_balls(alive: Mask, step: Step, sets: [WinningSet], groups: [Group]) -> Map<Mask, Int> {
+  var choices = Map<Mask, Int>()
+  first = alive.first_common(step.finished) else return choices
+  complete = alive.common(step.finished)
+  on_card = Mask.of(sets, set => set.card == sets[first].card)
   if not on_card.has_all(complete) { return choices }
   for group in groups {
     if group.needed_by.has_all(complete) {
-      choices.get_or_insert(common(group.needed_by, on_card).key(), 0) += group.numbers.count()
+      choices.get_or_insert(alive.without(group.needed_by.common(on_card)), 0) += group.numbers.size
     }
   }
 
   choices
 }
 
-fn common(take sets: BitSet, others: BitSet) -> BitSet {
-  sets.retain_all(others)
-  sets
-}
-
-fn without(take sets: BitSet, removed: BitSet) -> BitSet {
-  sets.remove_all(removed)
-  sets
-}
-
 // Adds each of the partial draws in `counts`, extended in each of the `ways`.
-fn add_draws(edit draws: Draws, alive: BitSet, counts: [i128], ways: [i128]) {
-  edit sums = draws.get_or_insert(alive.key(), [])
+fn add_draws(edit draws: Draws, alive: Mask, counts: [i128], ways: [i128]) {
+  edit sums = draws.get_or_insert(alive, [])
   sums.grow_to(counts.size + ways.size - 1, 0)
   for added, factor in ways {
     if factor == 0 { continue }

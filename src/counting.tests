@@ -1,3 +1,4 @@
+import bitset { BitSet }
 import random
 import ./cards { Standard, winning_sets }
 import ./samples

@@ -2,33 +2,24 @@
 // so a count only has to ask how many of them have been called.
 import bitset { BitSet }
 import ./cards { Ball, WinningSet }
+import ./mask { Mask }
 
 // `needed_by` holds positions in the list of winning sets. It's empty for the numbers that no card
 // needs.
-pub data Group { numbers: BitSet, needed_by: BitSet }
+pub data Group { numbers: List<Size>, needed_by: Mask }
 
 pub fn group_numbers(balls: Ball, sets: [WinningSet]) -> List<Group> {
   var groups = List<Group>()
   for number in 1..=balls {
-    needed_by = sets_where(sets, set => set.numbers.has(number))
-    if edit groups.first_where(each => each.needed_by.key() == needed_by.key()) is some(group) {
-      group.numbers.add(number)
+    needed_by = Mask.of(sets, set => set.numbers.has(number))
+    if edit groups.first_where(each => each.needed_by == needed_by) is some(group) {
+      group.numbers.push(number)
     } else {
-      groups.push(Group { numbers: BitSet.of([number]), needed_by })
+      groups.push(Group { numbers: [number], needed_by })
     }
   }
 
   groups
-}
-
-// Returns the positions of the sets that pass the test.
-pub fn sets_where(sets: [WinningSet], passes: fn(WinningSet) -> Bool) -> BitSet {
-  var found = BitSet.new()
-  for position, set in sets {
-    if passes(set) { found.add(position) }
-  }
-
-  found
 }
 
 test "numbers that the same sets need are grouped" {
@@ -36,6 +27,6 @@ test "numbers that the same sets need are grouped" {
     WinningSet { card: 0, numbers: BitSet.of([1, 2, 3]) },
     WinningSet { card: 1, numbers: BitSet.of([3, 5]) },
   ]
-  expect group_numbers(6, sets).map(group => (group.numbers.list(), group.needed_by.list()))
+  expect group_numbers(6, sets).map(group => (group.numbers, group.needed_by.to_bit_set().list()))
     == [([1, 2], [0]), ([3], [0, 1]), ([4, 6], []), ([5], [1])]
 }

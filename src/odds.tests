@@ -89,7 +89,7 @@ test "each call's odds for a dozen tickets match a second, exact count" {
     }
   }
 
-  order = cheap_order(group_numbers(90, sets), sets).flat_map(group => group.numbers.list())
+  order = cheap_order(group_numbers(90, sets), sets).flat_map(group => group.numbers)
   expect recount.count(order, sets, 12)
     == Checksums { no_winner: checksum(no_winner), sole_winner: checksum(sole_winner) }
   expect odds.is_shared().fraction() == Chance { part: shared, whole: factorial(90) }.fraction()

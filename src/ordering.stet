@@ -9,7 +9,10 @@ import ./groups { Group }
 // A wider beam did little better on a dozen real tickets.
 const beam_width = 20
 
-// The start of an order, as positions in the list of groups.
+// A group that some set needs, in the form that's quickest for the search.
+type Needed { numbers: BitSet, needed_by: BitSet }
+
+// The start of an order, as positions in the list of needed groups.
 type Plan {
   order: List<Size> = [],
   decided: BitSet = BitSet.new(),
@@ -18,8 +21,21 @@ type Plan {
 }
 
 pub fn cheap_order(groups: [Group], sets: [WinningSet]) -> List<Group> {
-  needed = groups.filter(group => not group.needed_by.is_empty())
+  needed = groups
+    .map(group => Needed {
+      numbers: BitSet.of(group.numbers),
+      needed_by: group.needed_by.to_bit_set(),
+    })
+    .filter(group => not group.needed_by.is_empty())
+  order = best_plan(needed, sets).order
 
+  // The numbers that nobody needs cost least at the end, when few partial draws are left.
+  groups.sorted_by(
+    group => order.find_where(at => needed[at].numbers.has(group.numbers[0])) else order.size
+  )
+}
+
+fn best_plan(needed: [Needed], sets: [WinningSet]) -> Plan {
   // Only plans of the same length are compared.
   var by_length = List.filled_by(needed.size + 1, _ => List<Plan>())
   by_length[0].push(Plan {})
@@ -33,10 +49,7 @@ pub fn cheap_order(groups: [Group], sets: [WinningSet]) -> List<Group> {
     }
   }
 
-  best = by_length[needed.size].min_by(plan => plan.work) else panic("every plan can be finished")
-
-  // The numbers that nobody needs cost least at the end, when few partial draws are left.
-  best.order.map(at => needed[at]) + groups.filter(group => group.needed_by.is_empty())
+  by_length[needed.size].min_by(plan => plan.work) else panic("every plan can be finished")
 }
 
 fn Plan.step_work(self) -> F64 { F64(2).powi(@open.count()) }
@@ -50,7 +63,7 @@ fn most_promising(take plans: List<Plan>) -> List<Plan> {
 }
 
 // Adds the groups that a set still needs, starting with those that open the fewest others.
-fn Plan.finishing(take self, wanted: Size, groups: [Group], sets: [WinningSet]) -> Plan {
+fn Plan.finishing(take self, wanted: Size, groups: [Needed], sets: [WinningSet]) -> Plan {
   var missing = List<Size>()
   for at, group in groups {
     if group.needed_by.has(wanted) and not @decided.has_any(group.numbers) { missing.push(at) }
@@ -64,11 +77,11 @@ fn Plan.finishing(take self, wanted: Size, groups: [Group], sets: [WinningSet]) 
   self
 }
 
-fn Plan.sets_opened_by(self, group: Group) -> Int {
+fn Plan.sets_opened_by(self, group: Needed) -> Int {
   group.needed_by.count() - group.needed_by.count_shared(@open)
 }
 
-fn Plan.add(edit self, at: Size, group: Group, sets: [WinningSet]) {
+fn Plan.add(edit self, at: Size, group: Needed, sets: [WinningSet]) {
   @order.push(at)
   @decided.add_all(group.numbers)
   for set in group.needed_by.iter() {

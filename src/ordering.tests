@@ -6,5 +6,5 @@ test "each set is finished before an unrelated one is started, and unneeded numb
   })
 
   order = cheap_order(group_numbers(7, sets), sets)
-  expect order.flat_map(group => group.numbers.list()) == [2, 4, 6, 3, 5, 7, 1]
+  expect order.flat_map(group => group.numbers) == [2, 4, 6, 3, 5, 7, 1]
 }
