@@ -21,6 +21,8 @@ type Plan {
 }
 
 pub fn cheap_order(groups: [Group], sets: [WinningSet]) -> List<Group> {
+  claim is_permutation(result, groups)
+
   needed = groups
     .map(group => Needed {
       numbers: BitSet.of(group.numbers),
