@@ -50,15 +50,18 @@ pub proof fn endings_are_draws(sets: [WinningSet], balls: Size, order: [Size], c
   require is_permutation(order, full_bag(balls)),
     every set in sets { is_complete(set, full_bag(balls)) }
   claim endings(:no_winner, sets, [1], order, calls) == draws_with_no_winner(sets, balls, calls)
-  claim endings(:sole_winner(full_bag(balls)), sets, [1], order, calls)
-    == sole_wins(sets, balls, calls)
+  claim endings(:sole_winner(order), sets, [1], order, calls) == sole_wins(sets, balls, calls)
 
   spec bag = full_bag(balls)
   filter_all(sets, set => is_complete(set, [] + bag))
   any_order(:no_winner, sets, order, bag, calls)
-  any_order(:sole_winner(bag), sets, order, bag, calls)
+  any_order(:sole_winner(order), sets, order, bag, calls)
   same_as_draws(:no_winner, sets, [], bag, calls)
-  same_as_draws(:sole_winner(bag), sets, [], bag, calls)
+  same_as_draws(:sole_winner(order), sets, [], bag, calls)
+  prove every draw in draws(bag, calls) {
+    order.count(last => wins_alone_on(sets, draw, last))
+      == bag.count(last => wins_alone_on(sets, draw, last))
+  }
 }
 
 spec fn score_of_draw(question: Question, sets: [WinningSet], called: [Size]) -> Int {
