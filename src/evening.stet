@@ -1,11 +1,11 @@
 // Takes the host's file to the finished report.
 import ./counting { Megabytes, usual_memory }
-import ./games { Prize }
-import ./odds { Odds }
-import ./program
+import ./games { Prize, names_tell_prizes_apart }
+import ./odds { Odds, are_odds_of }
+import ./program { Required }
 import ./report { Style }
 import ./room { Room }
-import ./schedule { Game }
+import ./schedule { Game, Timing }
 import ./sections
 import ./timings
 
@@ -20,10 +20,53 @@ pub fn work_out(text: Str, style: Style, memory: Megabytes = usual_memory) -> Re
   wanted = games.read(file, hall)
   timing = timings.read_timing(file)
   required = timings.read_required_chance(file)
+  report_on(hall, wanted, timing, required, style, memory)
+}
+
+// The menu has each of the host's games, with all of its checks and its last prize's true odds.
+spec fn is_menu(menu: [Game], wanted: [games.Game], hall: Room) -> Bool {
+  menu.size == wanted.size and every at, game in wanted {
+    menu[at].prizes == game.prizes.size
+      and are_odds_of(menu[at].length, hall.balls, game.prizes[game.prizes.size - 1].sets)
+  }
+}
+
+fn report_on(
+  hall: Room,
+  wanted: [games.Game],
+  timing: Timing,
+  required: Required,
+  style: Style,
+  memory: Megabytes,
+) -> Report {
+  proved require names_tell_prizes_apart(wanted)
+
+  // Each prize is shown with its own true odds.
+  claim before report.prize_text(prize, shown, _, _) { are_odds_of(shown, hall.balls, prize.sets) }
+
+  // The program is arranged from the host's games, times and required chance.
+  claim before program.arrange(menu, times, chance) {
+    is_menu(menu, wanted, hall) and times == timing and chance == required
+  }
+
+  // That's the program that's shown, and "no program" is shown only if there was none.
+  claim before report.program_text(shown, _, _, _, _) {
+    last program.arrange returned offer and identical(offer, some(shown))
+  }
+
+  claim before report.no_program_text(_, _, _, _) { last program.arrange returned none }
+  claim if succeeds { result.has_program == report.program_text called }
 
   var parts = List<Text>(), odds_by_prize = Map<Text, Odds>()
-  for game in wanted {
-    for prize in game.prizes {
+  for done, game in wanted {
+    invariant are_true(odds_by_prize, wanted, hall)
+    invariant every earlier in wanted[..done] { are_counted(earlier.prizes, odds_by_prize) }
+
+    for at, prize in game.prizes {
+      invariant are_true(odds_by_prize, wanted, hall)
+        and are_counted(game.prizes[..at], odds_by_prize)
+      invariant every earlier in wanted[..done] { are_counted(earlier.prizes, odds_by_prize) }
+
       if odds_by_prize.has(prize.name) { continue }
       odds_by_prize[prize.name] = count(prize, hall, memory)
       parts.push(report.prize_text(prize, odds_by_prize[prize.name], timing.pace, style))
@@ -47,4 +90,16 @@ pub fn work_out(text: Str, style: Style, memory: Megabytes = usual_memory) -> Re
 
 fn count(prize: Prize, hall: Room, memory: Megabytes) -> Odds {
   odds.of_prize(hall.balls, prize.sets, memory) catch _ { fail TangledPrize { name: prize.name } }
+}
+
+spec fn are_counted(prizes: [Prize], odds_by_prize: Map<Text, Odds>) -> Bool {
+  every prize in prizes { odds_by_prize.has(prize.name) }
+}
+
+spec fn are_true(odds_by_prize: Map<Text, Odds>, wanted: [games.Game], hall: Room) -> Bool {
+  every game in wanted {
+    every prize in game.prizes {
+      if odds_by_prize.get(prize.name) is some(found) { are_odds_of(found, hall.balls, prize.sets) }
+    }
+  }
 }

@@ -36,7 +36,30 @@ pub fn Game.last_prize(self) -> read Prize {
   @prizes[@prizes.size - 1]
 }
 
+// Prizes with the same name have the same winning sets, so they can share their odds.
+pub spec fn names_tell_prizes_apart(games: [Game]) -> Bool {
+  every game in games {
+    every prize in game.prizes {
+      every other in games { is_told_apart(prize, other.prizes) }
+    }
+  }
+}
+
+spec fn is_told_apart(prize: Prize, others: [Prize]) -> Bool {
+  every other in others {
+    other.name != prize.name or identical(other.sets, prize.sets)
+  }
+}
+
+// The prize is won by the shapes of the pattern that it names, on any of the room's cards.
+spec fn is_as_named(prize: Prize, patterns: Map<Text, Pattern>, room: Room) -> Bool {
+  patterns.get(prize.name) is some(pattern)
+    and identical(prize.sets, winning_sets(room.cards, pattern.shapes))
+}
+
 pub fn read(file: [Section], room: Room) -> List<Game> {
+  claim if succeeds { names_tell_prizes_apart(result) }
+
   patterns = read_patterns(file, room.grid)
   games = sections.all(file, :game).map(section => read_game(section, patterns, room))
   if games.is_empty() {
@@ -92,9 +115,14 @@ fn read_shape(rows: [Row], section: Section, grid: Grid) -> Shape {
 }
 
 fn read_game(section: Section, patterns: Map<Text, Pattern>, room: Room) -> Game {
+  claim if succeeds {
+    every prize in result.prizes { is_as_named(prize, patterns, room) }
+  }
+
   var prizes = List<Prize>()
   for written in section.value.split(',') {
     invariant are_won_in_order(prizes)
+    invariant every prize in prizes { is_as_named(prize, patterns, room) }
 
     prize = read_prize(written.trim(), section, patterns, room)
     if prizes.any(earlier => earlier.name == prize.name) {
