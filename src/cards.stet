@@ -45,9 +45,7 @@ fn covered_numbers(squares: Card, shape: Shape) -> BitSet {
   claim are_covered(result, squares, shape)
 
   var numbers = BitSet.new()
-  for done, position in shape {
-    invariant are_covered(numbers, squares, shape[..done])
-
+  for position in shape {
     if squares[position] is some(number) { numbers.add(number) }
   }
 

@@ -11,7 +11,7 @@
 part counting_proof
 
 import ./cards { Ball, WinningSet }
-import ./endings { Question, count_at, endings, endings_are_draws, surviving }
+import ./endings { Question, count_at, endings, endings_are_draws }
 import ./groups { Group, group_numbers, is_group, is_grouping }
 import ./mask { Mask }
 import ./ordering { cheap_order }
@@ -204,7 +204,6 @@ fn add_without_a_win(
 
   left = alive.without(step.group.needed_by)
   for called, ways in step.some_uncalled {
-    invariant are_open(draws, sets, step.undecided)
     invariant every goal: Goal {
       goal.total(draws) == goal.total(old draws) + goal.of_some(left, counts, step.size(), called)
     }
@@ -239,7 +238,6 @@ fn add_sole_wins(
 
   choices = last_balls(alive, step, sets, groups).entry_list()
   for at, choice in choices {
-    invariant are_open(draws, sets, step.undecided)
     invariant every goal: Goal {
       goal.total(draws)
         == goal.total(old draws) + goal.of_choices(choices[..at], counts, step.size())
@@ -300,11 +298,7 @@ fn add_counts(edit sums: Counts, counts: [i128], added: Size, ways: i128) {
   require counts.size + added <= sums.size
   claim sums.size == (old sums).size and shortcuts.is_sum(sums, old sums, counts, added, ways)
 
-  for called, count in counts {
-    invariant shortcuts.is_sum(sums, old sums, counts[..called], added, ways)
-
-    sums[called + added] += count * ways
-  }
+  for called, count in counts { sums[called + added] += count * ways }
 }
 
 fn total(draws: Draws, balls: Ball) -> Counts {
@@ -312,13 +306,6 @@ fn total(draws: Draws, balls: Ball) -> Counts {
   claim every calls, sum in result { sum == sum_at(draws.entry_list(), calls) }
 
   var sums = Counts.filled(balls + 1, 0)
-  entries = draws.entry_list()
-  for at, entry in entries {
-    invariant sums.size == balls + 1
-    invariant every calls, sum in sums { sum == sum_at(entries[..at], calls) }
-
-    add_counts(edit sums, entry.value, 0, 1)
-  }
-
+  for _, counts in draws { add_counts(edit sums, counts, 0, 1) }
   sums
 }

@@ -323,7 +323,6 @@ proof fn last_ball_from(
   spec last = group.numbers[0]
   spec card = sets[first].card
   live_members(sets, alive)
-  live_sets_see_one_group(group, sets, alive)
   live_filtered(sets, alive, left, set => not (set.card == card and set.numbers.has(last)))
   shortcuts.last_ball_in(
     group.numbers,
@@ -377,7 +376,6 @@ proof fn one_more_group(
   } by {
     spec calls = goal.calls - step.size()
     spec earlier = numbers_in(done)
-    prove numbers_in(groups[..at + 1]) == earlier + group.numbers
     shortcuts.last_ball_in_either(
       earlier,
       group.numbers,
@@ -446,7 +444,6 @@ proof fn nothing_left(goal: Goal, draws: Draws) {
     goal.of(entry.key, entry.value, 0)
       == if goal.question is :no_winner { count_at(entry.value, goal.calls) } else { 0 }
   } by {
-    live_members(goal.sets, entry.key)
     prove live(goal.sets, entry.key).size == 0
   }
 }

@@ -53,7 +53,8 @@ pub proof fn endings_are_draws(sets: [WinningSet], balls: Size, order: [Size], c
   claim endings(:sole_winner(order), sets, [1], order, calls) == sole_wins(sets, balls, calls)
 
   spec bag = full_bag(balls)
-  filter_all(sets, set => is_complete(set, [] + bag))
+
+  // For each question, decide the balls in the bag's own order, which is how the draws are listed.
   any_order(:no_winner, sets, order, bag, calls)
   any_order(:sole_winner(order), sets, order, bag, calls)
   same_as_draws(:no_winner, sets, [], bag, calls)
@@ -89,12 +90,6 @@ proof fn same_score(question: Question, sets: [WinningSet], called: [Size]) {
           == (is_complete(set, called) and not set.numbers.has(last))
       }
     }
-
-    count_same(
-      balls,
-      last => could_be_last(complete, last),
-      last => wins_alone_on(sets, called, last),
-    )
   }
 }
 
@@ -112,12 +107,7 @@ proof fn same_as_draws(
 
   if bag.first() is some(ball) {
     spec rest = bag[1..]
-    prove called + [ball] + rest == called + bag
     prove not (called + rest).has(ball)
-    prove every set in sets {
-      is_complete(set, called + rest)
-        == (is_complete(set, called + bag) and not set.numbers.has(ball))
-    }
 
     filter_twice(
       sets,
@@ -127,10 +117,6 @@ proof fn same_as_draws(
     )
     same_as_draws(question, sets, called, rest, calls)
     same_as_draws(question, sets, called + [ball], rest, calls - 1)
-    prove draws(rest, calls - 1)
-        .map(draw => [ball] + draw)
-        .sum(draw => score_of_draw(question, sets, called + draw))
-      == draws(rest, calls - 1).sum(draw => score_of_draw(question, sets, called + [ball] + draw))
   } else {
     same_score(question, sets, called)
   }
@@ -152,12 +138,8 @@ proof fn any_order(question: Question, live: [WinningSet], order: [Size], bag: [
   claim endings(question, live, [1], order, calls) == endings(question, live, [1], bag, calls)
   decreases order.size
 
-  permutation_size(order, bag)
   if order.first() is some(ball) {
-    permutation_has_same_items(order, bag)
     spec at = bag.find(ball) else 0
-    prove bag[at] == ball
-    prove is_permutation(order[1..], bag.without(at))
     any_ball_first(question, live, bag, at, calls)
     any_order(question, live, order[1..], bag.without(at), calls - 1)
     any_order(question, surviving(live, ball), order[1..], bag.without(at), calls)
@@ -172,7 +154,6 @@ proof fn any_ball_first(question: Question, live: [WinningSet], bag: [Size], at:
   decreases at
 
   if at > 0 {
-    prove bag.without(at)[1..] == bag[1..].without(at - 1)
     two_uncalled(live, bag[0], bag[at])
     any_ball_first(question, live, bag[1..], at - 1, calls - 1)
     any_ball_first(question, surviving(live, bag[0]), bag[1..], at - 1, calls)

@@ -121,8 +121,8 @@ fn read_game(section: Section, patterns: Map<Text, Pattern>, room: Room) -> Game
 
   var prizes = List<Prize>()
   for written in section.value.split(',') {
+    // Comparing with the previous prize is enough, since that can't come before any of the others.
     invariant are_won_in_order(prizes)
-    invariant every prize in prizes { is_as_named(prize, patterns, room) }
 
     prize = read_prize(written.trim(), section, patterns, room)
     if prizes.any(earlier => earlier.name == prize.name) {

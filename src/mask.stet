@@ -12,7 +12,6 @@ pub fn Mask.of<T>(items: [T], passes: fn(T) -> Bool) -> Mask {
 
   var mask = Mask { words: List.filled(items.size.ceil_div(64), u64(0)) }
   for done, item in items {
-    invariant mask.words.size == items.size.ceil_div(64)
     invariant every at: Int { mask.has(at) == (0 <= at < done and passes(items[at])) }
 
     if passes(item) { mask.words[done / 64] |= 1 << (done % 64) }

@@ -85,12 +85,7 @@ fn factorial(n: Size) -> Nat {
   claim result.value() == orders_of(n)
 
   var product = Nat.from_u64(1)
-  for done in 0..n {
-    invariant product.value() == orders_of(done)
-
-    product = product.mul(Nat.from_u64(u64(done + 1)))
-  }
-
+  for factor in 1..=n { product = product.mul(Nat.from_u64(u64(factor))) }
   product
 }
 

@@ -77,9 +77,6 @@ proof fn one_more_call(
 
   prove orders_per_draw(balls, call) == orders * call
   prove orders_per_draw(balls, call - 1) == orders * (balls - call + 1)
-  prove first[..call] == first
-  prove sum_of(first + [first_now])
-    == orders_of(balls) - draws_with_no_winner(sets, balls, call) * orders_per_draw(balls, call)
   prove every earlier in 0..call { (first + [first_now])[..earlier + 1] == first[..earlier + 1] }
 }
 
@@ -91,9 +88,6 @@ proof fn all_orders(balls: Int, calls: Int) {
   if calls > 0 {
     all_orders(balls, calls - 1)
     next_choice(balls, calls - 1)
-    prove orders_per_draw(balls, calls) == orders_per_last_ball(balls, calls) * calls
-    prove orders_per_draw(balls, calls - 1)
-      == orders_per_last_ball(balls, calls) * (balls - calls + 1)
   }
 }
 

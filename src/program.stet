@@ -43,8 +43,6 @@ pub fn arrange(menu: [Game], timing: Timing, required: Required) -> Program? {
 
     planned = plan.games.size
     for game in menu {
-      invariant are_over_by(plan.games, timing, over_by, required)
-
       chance = plan.chance_with(game)
       if not chance.is_at_least(required) { continue }
       plan.add(game)

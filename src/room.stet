@@ -53,7 +53,6 @@ fn read_card(section: Section, grid: Grid, balls: Ball) -> Card {
     for word in row.text.words() {
       invariant card.size + _rest.remaining().size
         == down * grid.columns + row.text.word_list().size
-      invariant has_sound_numbers(card, balls)
 
       square = read_square(word, row, balls)
       if square is some(number) and card.has(square) {

@@ -1,6 +1,6 @@
 // Why each of the count's shortcuts leaves its answer alone. None of this runs.
 import ./cards { WinningSet }
-import ./endings { Question, could_be_last, count_at, endings, score, surviving }
+import ./endings { Question, could_be_last, count_at, endings, surviving }
 
 // The ways to choose `chosen` of `all` things.
 pub spec fn choose(all: Int, chosen: Int) -> Int {
@@ -52,9 +52,6 @@ pub proof fn merged(
   if bag.first() is some(ball) {
     merged(question, live, after, before, counts, added, factor, bag[1..], calls - 1)
     merged(question, surviving(live, ball), after, before, counts, added, factor, bag[1..], calls)
-  } else {
-    prove count_at(after, calls)
-      == count_at(before, calls) + factor * count_at(counts, calls - added)
   }
 }
 
@@ -102,7 +99,6 @@ proof fn one_more_ball(
 
   if limit > 0 {
     one_more_ball(question, live, counts, size, limit - 1, bag, calls)
-    prove choose(size + 1, limit - 1) == choose(size, limit - 1) + choose(size, limit - 2)
   }
 }
 
@@ -132,9 +128,7 @@ pub proof fn whole_group(
   if group.first() is some(first) {
     spec others = group[1..]
     spec left = surviving(live, ball)
-    prove (group + rest)[1..] == others + rest
     filter_same(live, set => not set.numbers.has(first), set => not set.numbers.has(ball))
-    filter_is(live, set => not set.numbers.has(ball))
     filter_all(left, set => not set.numbers.has(ball))
     whole_group(question, live, counts, others, ball, rest, calls - 1)
     whole_group(question, left, counts, others, ball, rest, calls)
@@ -202,9 +196,7 @@ pub proof fn last_ball_in(
     last_ball_in(group, last, surviving(live, ball), won, counts, bag[1..], calls)
   } else {
     spec is_sole = won.numbers.has(last) and rivals(live, won.card, last).is_empty()
-    filter_is(live, set => not (set.card == won.card and set.numbers.has(last)))
     prove every number in group { could_be_last(live, number) == is_sole }
-    prove score(:sole_winner(group), live) == if is_sole { group.size } else { 0 }
   }
 }
 
