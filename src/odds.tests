@@ -34,6 +34,18 @@ test "one ticket's house needs the last ball one time in six, and is never share
   expect odds.is_shared().is_impossible()
 }
 
+// The proofs don't rule out an overflow, and these have the largest groups and counts.
+test "a card may need every ball, or just one" {
+  every_ball: Card = List.filled_by(90, at => some(Ball(at + 1)))
+  everything = winning_sets([every_ball, every_ball], [List.filled_by(90, at => Size(at))])
+  expect of_prize(90, everything).first_on(90).is_certain()
+  expect of_prize(90, everything).is_shared().is_certain()
+  expect of_prize(90, winning_sets([every_ball], [[0]])).won_by(45).fraction() == "1/2"
+
+  any_ball = of_prize(90, winning_sets([every_ball], List.filled_by(90, at => [Size(at)])))
+  expect any_ball.first_on(1).is_certain() and any_ball.is_shared().is_impossible()
+}
+
 test "a dozen copies of a ticket win no sooner than one does, and always share" {
   ticket = samples.tickets(1, 1)[0]
   alone = of_prize(90, ticket_sets([ticket], :line))
