@@ -79,16 +79,42 @@ allows by default. On 75-ball cards, `house` and `corners` work for a dozen, `li
 A program of 60 games takes a second or two to arrange, and one of 250 about a minute.
 
 ## What's proved, and what isn't
-**Proved,** given each game's odds and the times that were read:
+The proofs start from the cards, patterns and times as they were read, and end with the numbers that
+are handed over for printing. They take each order of the balls to be equally likely, and each game
+to start with a full bag. They cover every run that finishes, and don't rule out a crash.
+
+**Proved:**
+- The odds are exact for your cards, however they overlap. At each call, the chances of a first win,
+  of a win by now and of a shared prize are what a look at every possible draw would give. A prize
+  is shared only if two cards win on the same call. (src/winning.stet defines these.)
+- A prize is counted with just the numbers that its pattern's shapes cover on each card.
+- However the balls fall, a game's prizes are won in the order listed. Each game is timed by its
+  last prize's odds, with a check for each prize.
 - A program is offered only if it meets your required chance of finishing on time, and the chance
   that comes with it is exact. If you ask for 100%, no run of the balls can make it late.
 - It holds only your games, and none of them could be added at its end. You get no program only if
   no game fits alone.
-- The chance that someone has won never falls, and reaches exactly one. This rests on a check in
-  every run, which would stop the program if a count were negative or they didn't add up to the whole.
+- Each "Over by" time is the earliest that has your required chance, before it's rounded.
+- A chance is written as 0% or 0 only if it's impossible, and as 100% or 1 only if it's certain. Any
+  other percentage is the nearest of 0.01% to 99.99%, or a true "<0.01%" or ">99.99%".
+- An accepted room has 1 to 12 cards, each with as many squares as the others. Every number is in
+  the bag, and none is on a card twice.
+
+**Checked in every run,** which would stop if one were false:
+- No count is negative, and the chances of a first win add up to one. The proof that the chance of a
+  win never falls, and reaches exactly one, rests on this.
+- Every shape needs at least one ball, and none that's not in the bag. No count overflows.
 
 **Only tested:**
-- The counting itself, including shared prizes. It's compared with a look at every possible draw in
-  small rooms. For a dozen tickets, it's compared with inclusion and exclusion (`house`), with 40,000
-  played games, and with the same tickets renumbered.
-- Reading the file, the order of the games, the "Over by" times, rounding and all that's printed.
+- Reading the file: that the cards, drawn patterns and settings are the ones you typed, that a good
+  file is accepted, and that a bad setting is refused. So are the standard patterns' shapes.
+- Printing: which number goes where, the digits of a fraction, the rounding of times, the earliest,
+  latest and average calls, the bars and the exit codes.
+- That the games take turns in the order listed.
+- That a count finishes, in the time and memory given above. Only a few deals of a dozen tickets
+  are tried by the tests.
+
+The whole `--exact` report, apart from its bars, is compared with small rooms in which every order of
+the balls is played. For a dozen tickets, each call's odds, including "Shared if won now", are
+compared by checksum with a second exact count. They're also compared with inclusion and exclusion
+(`house`), with 40,000 played games, and with the same tickets renumbered.
