@@ -111,8 +111,8 @@ to start with a full bag. They cover every run that finishes, and don't rule out
 - Printing: which number goes where, the digits of a fraction, the rounding of times, the earliest,
   latest and average calls, the bars and the exit codes.
 - That the games take turns in the order listed.
-- That a count finishes, in the time and memory given above. Only a few deals of a dozen tickets
-  are tried by the tests.
+- That a dozen tickets can be counted in the memory allowed, for a few deals. The times and limits
+  above were measured by hand.
 
 The whole `--exact` report, apart from its bars, is compared with small rooms in which every order of
 the balls is played. For a dozen tickets, each call's odds, including "Shared if won now", are
