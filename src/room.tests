@@ -27,6 +27,17 @@ test "a card that can't be right is refused" {
     == "2: \"{word}\" isn't a number from 1 to 75, or * for a free square"
 }
 
+test "a top row that's typed beside `card` isn't taken for the card's name" {
+  name = each("", "Morag ", "12 ")
+  expect refusal("card {name}4 10 {each("27", "*")} 57 67\n5 11 33 42 69\n8 12 59 74 88")
+    == "1: this card's name ends in a row of numbers. Put each row on a line of its own"
+}
+
+test "a card's name may have numbers in it" {
+  expect refusal("card {each("7", "book 3 7", "1 2 3 spare", "2027 1 8")}\n1 2 3") == "accepted"
+  expect refusal("card 7\n1\n2") == "accepted"
+}
+
 test "the number of balls is checked" {
   expect refusal("balls {each("0", "91", "")}") == "1: balls has to be from 1 to 90"
   expect refusal("balls 75\nballs 75") == "2: balls is given twice"
