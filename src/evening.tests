@@ -1,6 +1,6 @@
 import random
 import ./played { Evening, Pattern, SmallCard }
-import ./sections { Mistake }
+import ./sections { Keyword, Mistake }
 
 const every_kind_of_line = """
   balls 9 # few
@@ -78,4 +78,36 @@ test "the whole report matches a room in which every order of the balls is playe
   output = work_out(evening.file(), Style { is_exact: true })
   expect plain_lines(output.text) == evening.report()
   expect output.has_program == not evening.program().is_empty()
+}
+
+// The lines of a good file that has every keyword, though it may leave out `pattern`.
+fn random_file(edit rng: random.Rng, has_pattern: Bool) -> List<Text> {
+  rows = 1 + rng.below(3)
+  columns = 2 + rng.below(4)
+  var lines: List<Text> = [
+    "balls 15", "pace 9s", "check 1m", "gap 2m", "time 9m", "chance 90%", "game house",
+  ]
+  if has_pattern {
+    lines.append(["pattern all"] + List.filled(rows, "x ".repeat(columns)))
+  }
+
+  var squares = List.filled_by(15, at => "{at + 1}") + ["*"]
+  for _ in 0..=rng.below(3) {
+    rng.shuffle(edit squares)
+    lines.push(["card", "card Wee Morag", "card 7"][rng.below(3)])
+    for row in squares[..rows * columns].chunks(columns) { lines.push(row.join(" ")) }
+  }
+
+  lines
+}
+
+// The slip is made at every use of the keyword, as a habit would be, so the cards still match.
+test "a line that's run into a keyword's line is refused, and never left out" (seed: u64) {
+  var rng = random.new(seed)
+  keyword = each(Keyword.all)
+  lines = random_file(edit rng, has_pattern: keyword == :pattern)
+  _ = work_out(lines.join("\n"), Style {})
+
+  run_on = lines.map(line => if line.starts_with(keyword.name) { "{line} " } else { "{line}\n" })
+  expect work_out(run_on.join(""), Style {}) fails Mistake { line: some(_), .. }
 }
