@@ -29,7 +29,9 @@
   gets its own check, even if two are won on the same call.
 - A game that's listed twice gets two turns in each round.
 - All cards are the same size, and no number is on a card twice. Two cards may be identical.
-- A card's name is only a label for the host. Keywords and patterns' names are case-sensitive.
+- A card's name is only a label for the host. It's refused if it ends in a whole row of two or more
+  squares, since that's likely to be the card's top row.
+- Keywords and patterns' names are case-sensitive.
 - On a 90-ball ticket, a drawn pattern's columns are each row's first to fifth numbers.
 - Only square cards have diagonals.
 - A pattern that needs no calls, such as a free square alone, is refused.

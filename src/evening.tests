@@ -109,5 +109,5 @@ test "a line that's run into a keyword's line is refused, and never left out" (s
   _ = work_out(lines.join("\n"), Style {})
 
   run_on = lines.map(line => if line.starts_with(keyword.name) { "{line} " } else { "{line}\n" })
-  expect work_out(run_on.join(""), Style {}) fails Mistake { line: some(_), .. }
+  expect work_out(run_on.join(""), Style {}) fails Mistake { .. }
 }

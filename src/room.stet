@@ -42,6 +42,12 @@ fn read_ball(word: Str) -> Ball? { Ball.of(try word.parse_digits(10)) }
 fn read_card(section: Section, grid: Grid, balls: Ball) -> Card {
   claim if succeeds { is_playable(result, grid, balls) }
 
+  if ends_in_a_row(section.value, grid) {
+    fail section.mistake(
+      "this card's name ends in a row of numbers. Put each row on a line of its own"
+    )
+  }
+
   if section.rows.size != grid.rows {
     fail section.mistake("this card needs {grid.rows.with_noun("row", "rows")}, like the first")
   }
@@ -69,6 +75,14 @@ fn read_card(section: Section, grid: Grid, balls: Ball) -> Card {
   }
 
   card
+}
+
+// If every card's top row were taken for its name, their sizes would still match. One number alone
+// is a fair name, as in "card 7".
+fn ends_in_a_row(name: Str, grid: Grid) -> Bool {
+  words = name.words().list()
+  2 <= grid.columns <= words.size
+    and words.last_items(grid.columns).all(word => word == "*" or read_ball(word) is not none)
 }
 
 fn read_square(word: Str, row: Row, balls: Ball) -> Ball? {
