@@ -92,6 +92,21 @@ test "the time in which nothing fits isn't rounded up to one in which a game doe
   })
 }
 
+test "a game that just misses the required chance isn't shown as meeting it" with scenarios {
+  // The card's one number is among the first two of three balls 66.666…% of the time.
+  input = "balls 3\ncard\n1\ngame house\npace 10s\ntime 20s\nchance 66.67%"
+  with_tool(() => {
+    expect run_command("", input: input).stdout.ends_with("""
+      No program: no game is 66.67% sure to finish in 0:00:20
+
+      Prizes  Chance of finishing on time
+      house                       <66.67%
+
+      """)
+    expect run_command("", input: input.replace("66.67%", "66.68%")).stdout.ends_with(" 66.67%\n")
+  })
+}
+
 test "a game lasts until its last prize, and one that's left out is named" with scenarios {
   // The first number alone is always called within 3 calls, but a house may take 4.
   input = tiny.replace("game house", "pattern one\nx.\ngame one, house\ngame one")
