@@ -62,6 +62,28 @@ pub fn Chance.percent(self) -> Text {
   }
 }
 
+// A reader would take the text for a chance that's less than `limit`.
+spec fn reads_as_below(text: Str, limit: Percent) -> Bool {
+  text == "0%"
+    or (text == "<0.01%" and limit > 0)
+    or (text == ">99.99%" and limit == 10_000)
+    or any shown in 1..=9999 {
+      (shown < limit and text == "{shown / 100}.{(shown % 100).zero_pad(2)}%")
+        or (shown <= limit and text == "<{shown / 100}.{(shown % 100).zero_pad(2)}%")
+    }
+}
+
+// For a chance that's shown beside the one that it failed to reach.
+pub fn Chance.percent_short_of(self, required: Percent) -> Text {
+  require not @is_at_least(required)
+  claim reads_as_below(result, required)
+
+  // It's the usual percentage, or else a true bound.
+  claim result == @percent() or result == "<{required / 100}.{(required % 100).zero_pad(2)}%"
+
+  @percent()
+}
+
 // Returns the fraction in its lowest terms.
 pub fn Chance.fraction(self) -> Text {
   claim (result == "0") == (@part.value() == 0)

@@ -14,6 +14,10 @@ fn Style.show(self, chance: Chance) -> Text {
   if @is_exact { chance.fraction() } else { chance.percent() }
 }
 
+fn Style.show_short_of(self, chance: Chance, required: Required) -> Text {
+  if @is_exact { chance.fraction() } else { chance.percent_short_of(required) }
+}
+
 pub fn prize_text(prize: Prize, odds: Odds, pace: Pace, style: Style) -> Text {
   average = odds.average_tenths()
   summary = """
@@ -80,7 +84,7 @@ pub fn no_program_text(menu: [Game], timing: Timing, required: Required, style: 
   nothing_yet = Schedule(timing)
   var rows: List<List<Text>> = [["Prizes", "Chance of finishing on time"]]
   for game in menu {
-    rows.push([game.name, style.show(nothing_yet.chance_with(game))])
+    rows.push([game.name, style.show_short_of(nothing_yet.chance_with(game), required)])
   }
 
   // This is rounded down, since a game might fit in the next whole second.
