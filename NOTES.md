@@ -18,7 +18,8 @@
    lines at once is one winner.
 4. I'm offered a program only if it meets my required chance of finishing on time.
 5. I'm never told that nothing fits when one of my games does, and a program has no room for one more.
-6. Rounding never makes a thing look certain or impossible when it isn't.
+6. Rounding never makes a thing look certain or impossible when it isn't, or makes a game that
+   doesn't fit look as if it does.
 7. A card or a setting that can't be right is refused, and never guessed at.
 
 ## Other rules
@@ -37,7 +38,7 @@
 - A pattern that needs no calls, such as a free square alone, is refused.
 - The required chance is from 0.01% to 100%, with at most two decimal places.
 - Percentages are rounded to the nearest 0.01%, but show as <0.01% or >99.99% in place of a false 0%
-  or 100%. Times are rounded up to the second, except that the time in which no game fits is rounded
-  down.
+  or 100%. A game that just misses a required 95% shows as <95.00%.
+- Times are rounded up to the second, except that the time in which no game fits is rounded down.
 - A prize's table runs from the first call that can win to the last. Its Time column counts only
   the calls, and not the checks of earlier prizes.

@@ -96,7 +96,8 @@ to start with a full bag. They cover every run that finishes, and don't rule out
   no game fits alone.
 - Each "Over by" time is the earliest that has your required chance, before it's rounded.
 - A chance is written as 0% or 0 only if it's impossible, and as 100% or 1 only if it's certain. Any
-  other percentage is the nearest of 0.01% to 99.99%, or a true "<0.01%" or ">99.99%".
+  other percentage is the nearest of 0.01% to 99.99%, or a true bound such as "<0.01%". If no game
+  fits, each game's percentage is written as less than the one you required.
 - An accepted room has 1 to 12 cards, each with as many squares as the others. Every number is in
   the bag, and none is on a card twice.
 

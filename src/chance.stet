@@ -58,8 +58,12 @@ pub fn Chance.percent(self) -> Text {
   match rounded_ratio(@part, @whole, hundredths_in_all) {
     0 => "<0.01%"
     chance.hundredths_in_all => ">99.99%"
-    hundredths => "{hundredths / 100}.{(hundredths % 100).zero_pad(2)}%"
+    hundredths => hundredths_text(hundredths)
   }
+}
+
+fn hundredths_text(hundredths: Int) -> Text {
+  "{hundredths / 100}.{(hundredths % 100).zero_pad(2)}%"
 }
 
 // A reader would take the text for a chance that's less than `limit`.
@@ -81,7 +85,14 @@ pub fn Chance.percent_short_of(self, required: Percent) -> Text {
   // It's the usual percentage, or else a true bound.
   claim result == @percent() or result == "<{required / 100}.{(required % 100).zero_pad(2)}%"
 
-  @percent()
+  is_rounded_up_to_it = rounded_ratio(@part, @whole, hundredths_in_all) == required
+
+  // Just short of 100% is already written as ">99.99%".
+  if is_rounded_up_to_it and required < hundredths_in_all {
+    "<{hundredths_text(required)}"
+  } else {
+    @percent()
+  }
 }
 
 // Returns the fraction in its lowest terms.

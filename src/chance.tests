@@ -31,6 +31,14 @@ test "each percentage is shown for just the chances that are nearest to it" {
   }
 }
 
+test "a chance that falls short is a bound only where rounding would hide that" {
+  expect chance(94_995, 100_000).percent_short_of(9500) == "<95.00%"
+  expect chance(94_994, 100_000).percent_short_of(9500) == "94.99%"
+  expect chance(0, 7).percent_short_of(1) == "0%"
+  expect chance(1, each(10_001, 20_001)).percent_short_of(1) == "<0.01%"
+  expect chance(19_999, 20_000).percent_short_of(10_000) == ">99.99%"
+}
+
 test "a fraction is in its lowest terms" {
   expect chance(6, 8).fraction() == "3/4"
   expect chance(0, 8).fraction() == "0"
