@@ -41,8 +41,10 @@ fn report_on(
 ) -> Report {
   proved require names_tell_prizes_apart(wanted)
 
-  // Each prize is shown with its own true odds.
-  claim before report.prize_text(prize, shown, _, _) { are_odds_of(shown, hall.balls, prize.sets) }
+  // Each prize is shown with its own true odds, at the host's pace.
+  claim before report.prize_text(prize, shown, pace, _) {
+    are_odds_of(shown, hall.balls, prize.sets) and pace == timing.pace
+  }
 
   // The program is arranged from the host's games, times and required chance.
   claim before program.arrange(menu, times, chance) {
@@ -56,6 +58,15 @@ fn report_on(
 
   claim before report.no_program_text(_, _, _, _) { last program.arrange returned none }
   claim if succeeds { result.has_program == report.program_text called }
+
+  // Either way, it's shown with the same games, times and required chance.
+  claim before report.program_text(_, menu, times, chance, _) {
+    is_menu(menu, wanted, hall) and times == timing and chance == required
+  }
+
+  claim before report.no_program_text(menu, times, chance, _) {
+    is_menu(menu, wanted, hall) and times == timing and chance == required
+  }
 
   var parts = List<Text>(), odds_by_prize = Map<Text, Odds>()
   for done, game in wanted {
