@@ -10,6 +10,13 @@
   games take turns in the order listed, until none fits.
 - **Is a prize shared if one player holds both winning cards?** It's counted as shared, since the
   host enters cards and not players.
+- **Should a game's prizes be allowed in any order?** `game corners, line, house` is refused, since a
+  line can come before the corners. Allowing it needs a rule for a line that's finished early: is it
+  paid at once, or only after the corners?
+- **Should the report say what it read?** It doesn't give the number of balls or cards. So 75-ball
+  cards with no `balls 75` get the odds for 90 balls, and nothing shows it.
+- **Should a program's length be capped?** It isn't, and twice the games take about eight times as
+  long to arrange. A real evening takes seconds, but `pace 1s` with `time 24h` could take hours.
 
 ## Rules that must always hold
 1. The odds are exact for our own cards. Cards that share numbers are never treated as independent.
@@ -18,8 +25,8 @@
    lines at once is one winner.
 4. I'm offered a program only if it meets my required chance of finishing on time.
 5. I'm never told that nothing fits when one of my games does, and a program has no room for one more.
-6. Rounding never makes a thing look certain or impossible when it isn't, or makes a game that
-   doesn't fit look as if it does.
+6. Rounding never makes a thing look certain or impossible when it isn't, or makes a chance of
+   finishing on time look like enough when it isn't.
 7. A card or a setting that can't be right is refused, and never guessed at.
 
 ## Other rules
@@ -27,7 +34,7 @@
 - An evening that ends exactly when the time runs out is on time, and a chance that's exactly the
   required one is enough.
 - A game's prizes have to be listed so that none can be won before the one ahead of it. Each prize
-  gets its own check, even if two are won on the same call.
+  gets its own check, even if two are won on the same call. A shared prize gets just one.
 - A game that's listed twice gets two turns in each round.
 - All cards are the same size, and no number is on a card twice. Two cards may be identical.
 - A card's name is only a label for the host. It's refused if it ends in a whole row of two or more
@@ -36,6 +43,7 @@
 - On a 90-ball ticket, a drawn pattern's columns are each row's first to fifth numbers.
 - Only square cards have diagonals.
 - A pattern that needs no calls, such as a free square alone, is refused.
+- A time has to be in whole milliseconds, but any part of a microsecond is dropped first.
 - The required chance is from 0.01% to 100%, with at most two decimal places.
 - Percentages are rounded to the nearest 0.01%, but show as <0.01% or >99.99% in place of a false 0%
   or 100%. A game that just misses a required 95% shows as <95.00%.

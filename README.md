@@ -74,7 +74,9 @@ fits is skipped, and the program ends when none does.
 It never estimates. A dozen 90-ball tickets take a few seconds at most for `line`, `two-lines`,
 `house` and `corners`, but some patterns overlap too much to count in the 4,000 MB that `--memory`
 allows by default. On 75-ball cards, `house` and `corners` work for a dozen, `line` for about ten and
-**`any-line` for only about four**. On 90-ball tickets, `any-line` works for about eight.
+**`any-line` for only about four**. On 90-ball tickets, `any-line` works for about eight. A
+count that only just fits can take most of a minute. `--memory` doesn't cover planning the count,
+which can take a few hundred MB if each card has over a hundred ways to win.
 
 A program of 60 games takes a second or two to arrange, and one of 250 about a minute.
 
@@ -109,8 +111,8 @@ to start with a full bag. They cover every run that finishes, and don't rule out
 **Only tested:**
 - Reading the file: that the cards, drawn patterns and settings are the ones you typed, that a good
   file is accepted, and that a bad setting is refused. So are the standard patterns' shapes.
-- Printing: which number goes where, the digits of a fraction, the rounding of times, the earliest,
-  latest and average calls, the bars and the exit codes.
+- Printing: which number goes where and in which form, the digits of a fraction, the rounding of
+  times, the earliest, latest and average calls, the bars and the exit codes.
 - That the games take turns in the order listed.
 - That a dozen tickets can be counted in the memory allowed, for a few deals. The times and limits
   above were measured by hand.
