@@ -122,6 +122,41 @@ test "a game lasts until its last prize, and one that's left out is named" with 
   })
 }
 
+// One card, and the pattern "one" for its first number. It needs games, a time and a chance.
+const one_card = "balls 4\npace 10s\npattern one\nx .\ncard\n1 2\n"
+
+test "a game that's listed twice is named once when there's no time for it" with scenarios {
+  input = one_card + "game one\ngame house\ngame one, house\ngame house\ntime 40s\nchance 100%"
+  with_tool(() => {
+    expect run_command("--brief", input: input).stdout.ends_with("""
+      Program: 1 game in 0:00:40
+      Chance of finishing on time: 100%
+
+      Game  Prizes  Over by (100% sure)
+         1  one                 0:00:40
+
+      No time for: house; one, house
+
+      """)
+  })
+}
+
+test "a game that's listed twice has one row when no game fits" with scenarios {
+  input = one_card + "game house\ngame one\ngame house\ntime 30s\nchance 95%"
+  with_tool(() => {
+    result = run_command("--brief --exact", input: input)
+    expect result.exit_code == 1
+    expect result.stdout.ends_with("""
+      No program: no game is 95% sure to finish in 0:00:30
+
+      Prizes  Chance of finishing on time
+      house                           1/2
+      one                             3/4
+
+      """)
+  })
+}
+
 fn refusal(message: Str) -> CommandResult {
   CommandResult { exit_code: 2, stderr: "bingo: {message}\n" }
 }
