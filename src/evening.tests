@@ -67,6 +67,12 @@ fn plain_lines(text: Str) -> List<Text> {
     .filter(line => line != "")
 }
 
+fn expect_as_played(evening: Evening) {
+  output = work_out(evening.file(), Style { is_exact: true })
+  expect plain_lines(output.text) == evening.report()
+  expect output.has_program == not evening.program().is_empty()
+}
+
 test "the whole report matches a room in which every order of the balls is played" (seed: u64) {
   var rng = random.new(seed)
   evening = random_evening(edit rng)
@@ -75,9 +81,22 @@ test "the whole report matches a room in which every order of the balls is playe
     return
   }
 
-  output = work_out(evening.file(), Style { is_exact: true })
-  expect plain_lines(output.text) == evening.report()
-  expect output.has_program == not evening.program().is_empty()
+  expect_as_played(evening)
+}
+
+// Random evenings seldom repeat a game. In these three times, no game fits, only the short one
+// does, and there's room for a second turn.
+test "however a list repeats its games, each is named once and keeps all of its turns" {
+  kinds: List<List<Pattern>> = [[:first], [:house], [:line, :house]]
+  expect_as_played(Evening {
+    cards: [[1, 2, 3, 4], [2, 5, 1, 0]],
+    games: [kinds[each(0..3)], kinds[each(0..3)], kinds[each(0..3)]],
+    pace: 10,
+    check: 1,
+    gap: 0,
+    available: each(20, 35, 110),
+    required: 75,
+  })
 }
 
 // The lines of a good file that has every keyword, though it may leave out `pattern`.

@@ -169,12 +169,16 @@ fn Evening.prize_lines(self, prize: Pattern) -> List<Text> {
 }
 
 fn Evening.program_lines(self) -> List<Text> {
+  // Each game is named once, where it was first listed.
+  var named = List<List<Pattern>>()
+  for game in @games { named.push_unique(game) }
+
   program = @program()
   if program.is_empty() {
     return [
       "No program: no game is {@required}% sure to finish in {clock(@available)}",
       "Prizes Chance of finishing on time",
-    ] + @games.map(game => "{title(game)} {@on_time([game])}")
+    ] + named.map(game => "{title(game)} {@on_time([game])}")
   }
 
   var lines: List<Text> = [
@@ -187,7 +191,7 @@ fn Evening.program_lines(self) -> List<Text> {
     lines.push("{at + 1} {title(game)} {clock(time)}")
   }
 
-  left_out = @games.filter(game => not program.has(game)).map(game => title(game))
+  left_out = named.filter(game => not program.has(game)).map(game => title(game))
   if not left_out.is_empty() { lines.push("No time for: {left_out.join("; ")}") }
   lines
 }
