@@ -35,7 +35,9 @@
   required one is enough.
 - A game's prizes have to be listed so that none can be won before the one ahead of it. Each prize
   gets its own check, even if two are won on the same call. A shared prize gets just one.
-- A game that's listed twice gets two turns in each round.
+- A game that's listed twice gets two turns in each round. Under "No time for" and "No program" it's
+  named once, where it was first listed. Two games are the same if they list the same prizes in the
+  same order.
 - All cards are the same size, and no number is on a card twice. Two cards may be identical.
 - A card's name is only a label for the host. It's refused if it ends in a whole row of two or more
   squares, since that's likely to be the card's top row.

@@ -71,7 +71,8 @@ pub fn program_text(
     "Program: {program.games.size.with_noun("game", "games")} in {clock(timing.available)}\n"
   text.add("Chance of finishing on time: {style.show(program.on_time)}\n\n")
   text.add(unicode.format_table(rows, [:right, :left, :right]))
-  left_out = menu.filter(game => not program.games.any(played => played.name == game.name))
+  left_out =
+    once_each(menu).filter(game => not program.games.any(played => played.name == game.name))
   if not left_out.is_empty() {
     text.add("\nNo time for: {left_out.map(game => game.name).join("; ")}\n")
   }
@@ -83,7 +84,7 @@ pub fn program_text(
 pub fn no_program_text(menu: [Game], timing: Timing, required: Required, style: Style) -> Text {
   nothing_yet = Schedule(timing)
   var rows: List<List<Text>> = [["Prizes", "Chance of finishing on time"]]
-  for game in menu {
+  for game in once_each(menu) {
     rows.push([game.name, style.show_short_of(nothing_yet.chance_with(game), required)])
   }
 
@@ -91,6 +92,13 @@ pub fn no_program_text(menu: [Game], timing: Timing, required: Required, style: 
   available = clock(timing.available - timing.available % 1000)
   "No program: no game is {required_text(required)} sure to finish in {available}\n\n"
     + unicode.format_table(rows, [:left, :right])
+}
+
+// Keeps each game where it was first listed. A game's name is its prizes' names in order, and those
+// have no commas, so it tells games apart.
+fn once_each(menu: [Game]) -> List<Game> {
+  var seen = Set<Text>()
+  menu.filter(game => seen.add(game.name))
 }
 
 fn required_text(required: Required) -> Text {
