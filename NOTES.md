@@ -1,22 +1,7 @@
 # Notes
 
 ## Open questions about the spec
-- **Which bingo?** The club is in Glasgow, so the default is 90 balls. Cards may be any grid, so
-  75-ball cards work too.
-- **What if an exact count is out of reach?** The spec asks for exact odds on a dozen cards and
-  doesn't limit the patterns, but the work can grow tenfold with each card, as it does for any line on
-  75-ball cards. Such a prize is refused, with no report, and is never estimated.
-- **What makes one program better than another?** The spec only asks for one that fits. The host's
-  games take turns in the order listed, until none fits.
-- **Is a prize shared if one player holds both winning cards?** It's counted as shared, since the
-  host enters cards and not players.
-- **Should a game's prizes be allowed in any order?** `game corners, line, house` is refused, since a
-  line can come before the corners. Allowing it needs a rule for a line that's finished early: is it
-  paid at once, or only after the corners?
-- **Should the report say what it read?** It doesn't give the number of balls or cards. So 75-ball
-  cards with no `balls 75` get the odds for 90 balls, and nothing shows it.
-- **Should a program's length be capped?** It isn't, and twice the games take about eight times as
-  long to arrange. A real evening takes seconds, but `pace 1s` with `time 24h` could take hours.
+None.
 
 ## Rules that must always hold
 1. The odds are exact for our own cards. Cards that share numbers are never treated as independent.
@@ -28,13 +13,25 @@
 6. Rounding never makes a thing look certain or impossible when it isn't, or makes a chance of
    finishing on time look like enough when it isn't.
 7. A card or a setting that can't be right is refused, and never guessed at.
+8. However the balls fall, all of a game's prizes have been won by the call that wins its last one,
+   so no game is timed as shorter than it is.
+9. The report's first line gives the numbers of cards and balls that its odds were worked out for.
 
 ## Other rules
 - Every game uses all of the cards and a full bag of balls, and every win is claimed on its call.
 - An evening that ends exactly when the time runs out is on time, and a chance that's exactly the
   required one is enough.
-- A game's prizes have to be listed so that none can be won before the one ahead of it. Each prize
-  gets its own check, even if two are won on the same call. A shared prize gets just one.
+- Every prize of a game is open from the first call, and is paid on the call that wins it, so it has
+  the same odds as when it's played alone. The report names a game's prizes as they were listed.
+- A game is refused if its last prize could be won before another on these cards. The same call is
+  fine. The message names the last prize, and the first listed one that it could come before.
+- A game is refused if it has a prize twice.
+- Each prize gets its own check, even if two are won on the same call. A shared prize gets just one.
+- Sharing is counted by cards, so a prize is shared even if one player holds both winning cards.
+- A program's length has no cap.
+- Every report begins with a line such as `Room: 12 cards, 90 balls` (or `1 card`, `1 ball`) and a
+  blank line, with any options and even if no game fits. A refused file, or a pattern that can't be
+  counted, prints nothing on standard output.
 - A game that's listed twice gets two turns in each round. Under "No time for" and "No program" it's
   named once, where it was first listed. Two games are the same if they list the same prizes in the
   same order.
@@ -51,4 +48,4 @@
   or 100%. A game that just misses a required 95% shows as <95.00%.
 - Times are rounded up to the second, except that the time in which no game fits is rounded down.
 - A prize's table runs from the first call that can win to the last. Its Time column counts only
-  the calls, and not the checks of earlier prizes.
+  the calls, and not the checks of other prizes.
