@@ -6,7 +6,10 @@ shared, and arranges an evening's games to finish on time.
     stet build -o tmp/bingo
     tmp/bingo examples/friday.txt
 
-That takes about a second. For each prize it prints the odds, call by call, and then the program:
+That takes about a second. It prints the numbers of cards and balls that it used, each prize's odds,
+call by call, and then the program:
+
+    Room: 12 cards, 90 balls
 
     Prize: line (any one row)
     First won between calls 5 and 78, after 41.7 on average.

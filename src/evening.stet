@@ -68,7 +68,7 @@ fn report_on(
     is_menu(menu, wanted, hall) and times == timing and chance == required
   }
 
-  var parts = List<Text>(), odds_by_prize = Map<Text, Odds>()
+  var parts: List<Text> = [report.room_text(hall)], odds_by_prize = Map<Text, Odds>()
   for done, game in wanted {
     invariant are_true(odds_by_prize, wanted, hall)
     invariant every earlier in wanted[..done] { are_counted(earlier.prizes, odds_by_prize) }

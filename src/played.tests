@@ -200,5 +200,6 @@ fn Evening.program_lines(self) -> List<Text> {
 pub fn Evening.report(self) -> List<Text> {
   var prizes = List<Pattern>()
   for prize in @games.flat_map(game => game) { prizes.push_unique(prize) }
-  prizes.flat_map(prize => @prize_lines(prize)) + @program_lines()
+  room = "Room: {@cards.size} card{if @cards.size == 1 { "" } else { "s" }}, {balls} balls"
+  [room] + prizes.flat_map(prize => @prize_lines(prize)) + @program_lines()
 }

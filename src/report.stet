@@ -4,6 +4,7 @@ import ./chance { Chance, Percentage, rounded_ratio }
 import ./games { Prize }
 import ./odds { Odds }
 import ./program { Program, Required }
+import ./room { Room }
 import ./schedule { Game, Pace, Schedule, Timing }
 
 const longest_bar = 30
@@ -16,6 +17,10 @@ fn Style.show(self, chance: Chance) -> Text {
 
 fn Style.show_short_of(self, chance: Chance, required: Required) -> Text {
   if @is_exact { chance.fraction() } else { chance.percent_short_of(required) }
+}
+
+pub fn room_text(hall: Room) -> Text {
+  "Room: {hall.cards.size.with_noun("card", "cards")}, {hall.balls.with_noun("ball", "balls")}\n"
 }
 
 pub fn prize_text(prize: Prize, odds: Odds, pace: Pace, style: Style) -> Text {

@@ -20,6 +20,7 @@ expect_text() {
 }
 
 expect_exit 0 "$PROGRAM" "$examples/friday.txt"
+expect_text out 'Room: 12 cards, 90 balls'
 expect_text out 'Prize: two-lines'
 expect_text out 'Program: 6 games in 1:45:00'
 
