@@ -65,6 +65,10 @@ You needn't draw `line` (any row), `two-lines`, `house`, `corners` or `any-line`
 diagonal). The games take turns in the order you list them, round after round. One that no longer
 fits is skipped, and the program ends when none does.
 
+All of a game's prizes are open from the first call, so in `game corners, line, house` a line that
+comes before the corners is paid at once. A game ends with its last prize, which has to be one that
+can't be won before any of the others on your cards. So `game line, corners` is refused.
+
 | Exit code | Meaning |
 |-|-|
 | 0 | A program is offered |
@@ -93,8 +97,8 @@ to start with a full bag. They cover every run that finishes, and don't rule out
   of a win by now and of a shared prize are what a look at every possible draw would give. A prize
   is shared only if two cards win on the same call. (src/winning.stet defines these.)
 - A prize is counted with just the numbers that its pattern's shapes cover on each card.
-- However the balls fall, a game's prizes are won in the order listed. Each game is timed by its
-  last prize's odds, with a check for each prize.
+- However the balls fall, all of a game's prizes have been won by the call that wins its last one.
+  Each game is timed by its last prize's odds, with a check for each prize.
 - A program is offered only if it meets your required chance of finishing on time, and the chance
   that comes with it is exact. If you ask for 100%, no run of the balls can make it late.
 - It holds only your games, and none of them could be added at its end. You get no program only if

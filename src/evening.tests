@@ -41,8 +41,12 @@ fn random_card(edit rng: random.Rng) -> SmallCard {
 
 fn random_game(edit rng: random.Rng) -> List<Pattern> {
   var prizes = Pattern.all.filter(_ => rng.below(2) == 0)
-  if rng.below(8) == 0 { rng.shuffle(edit prizes) }
-  if prizes.is_empty() { [:line] } else { prizes }
+  if prizes.is_empty() { return [:line] }
+
+  // The last prize usually stays last, so that most games can be played.
+  shuffled = if rng.below(8) == 0 { prizes.size } else { prizes.size - 1 }
+  rng.shuffle(edit prizes[..shuffled])
+  prizes
 }
 
 // A game takes at least 10s, so there are few enough of them to count their orders in an Int.
@@ -68,20 +72,34 @@ fn plain_lines(text: Str) -> List<Text> {
 }
 
 fn expect_as_played(evening: Evening) {
-  output = work_out(evening.file(), Style { is_exact: true })
+  refusal = evening.refusal()
+  output = work_out(evening.file(), Style { is_exact: true }) catch Mistake(mistake) {
+    expect refusal == some((mistake.line else 0, mistake.message))
+    return
+  }
+
+  expect refusal is none
   expect plain_lines(output.text) == evening.report()
   expect output.has_program == not evening.program().is_empty()
 }
 
 test "the whole report matches a room in which every order of the balls is played" (seed: u64) {
   var rng = random.new(seed)
-  evening = random_evening(edit rng)
-  if evening.has_prizes_out_of_order() {
-    expect work_out(evening.file(), Style {}) fails Mistake { line: some(_), .. }
-    return
-  }
+  expect_as_played(random_evening(edit rng))
+}
 
-  expect_as_played(evening)
+test "any three prizes, in any order, are played or refused as in that room" {
+  var unused = copy Pattern.all[..]
+  game = List.filled_by(3, _ => unused.remove(each(0..unused.size)))
+  expect_as_played(Evening {
+    cards: [[1, 2, 3, 4], [2, 5, 1, each(3, 0)]],
+    games: [game],
+    pace: 10,
+    check: 1,
+    gap: 0,
+    available: 90,
+    required: 50,
+  })
 }
 
 // Random evenings seldom repeat a game. In these three times, no game fits, only the short one

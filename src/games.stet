@@ -9,15 +9,13 @@ type Pattern { meaning: Text, shapes: List<Shape> }
 // A pattern as it's played on the room's cards.
 pub data Prize { name: Text, meaning: Text, sets: List<WinningSet> }
 
-// One run of calls, which goes on until its last prize is won.
+// One run of calls, which goes on until its last prize is won. The others may be won in any order.
 pub type Game { pub readonly prizes: List<Prize> }
-  // However the balls fall, no prize is won before one that's listed ahead of it.
-  claim @prizes.size > 0 and are_won_in_order(@prizes)
+  // However the balls fall, the last prize isn't won before any of the others.
+  claim ends_with_last_prize(@prizes)
 
-spec fn are_won_in_order(prizes: [Prize]) -> Bool {
-  every later in 0..prizes.size {
-    every earlier in 0..later { never_comes_before(prizes[later], prizes[earlier]) }
-  }
+spec fn ends_with_last_prize(prizes: [Prize]) -> Bool {
+  prizes.last() is some(last) and every prize in prizes { never_comes_before(last, prize) }
 }
 
 spec fn never_comes_before(prize: Prize, other: Prize) -> Bool {
@@ -121,19 +119,32 @@ fn read_game(section: Section, patterns: Map<Text, Pattern>, room: Room) -> Game
 
   var prizes = List<Prize>()
   for written in section.value.split(',') {
-    // Comparing with the previous prize is enough, since that can't come before any of the others.
-    invariant are_won_in_order(prizes)
-
     prize = read_prize(written.trim(), section, patterns, room)
     if prizes.any(earlier => earlier.name == prize.name) {
       fail section.mistake("\"{prize.name}\" is in this game twice")
     }
 
-    if prizes.last() is some(previous) and could_come_before(prize, previous) {
-      fail section.mistake("\"{prize.name}\" could be won before \"{previous.name}\"")
-    }
-
     prizes.push(prize)
+  }
+
+  Game(prizes, section)
+}
+
+fn Game.new(take prizes: List<Prize>, section: Section) -> Game {
+  require not prizes.is_empty()
+
+  // The prizes stay as they were listed, and are refused only if the last could really come early.
+  claim if ends_with_last_prize(old prizes) {
+    succeeds and identical(result.prizes, old prizes)
+  } else {
+    fails
+  }
+
+  last = prizes[prizes.size - 1]
+  for other in prizes[..prizes.size - 1] {
+    if could_come_before(last, other) {
+      fail section.mistake("\"{last.name}\" could be won before \"{other.name}\"")
+    }
   }
 
   Game { prizes }
@@ -154,7 +165,6 @@ fn read_prize(name: Str, section: Section, patterns: Map<Text, Pattern>, room: R
   Prize { name, meaning: pattern.meaning, sets }
 }
 
-// A game lasts as long as its last prize only if its prizes are always won in order.
 fn could_come_before(prize: Prize, other: Prize) -> Bool {
   claim result == not never_comes_before(prize, other)
 

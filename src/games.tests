@@ -37,6 +37,8 @@ test "a game that can't be played is refused" {
     == "4: \"lines\" isn't one of line, two-lines, house, corners, any-line"
   expect refusal("game") == "4: \"\" isn't one of line, two-lines, house, corners, any-line"
   expect refusal("game line, line") == "4: \"line\" is in this game twice"
+  expect refusal("game line, corners, line, house") == "4: \"line\" is in this game twice"
+  expect refusal("game house, line, house") == "4: \"house\" is in this game twice"
   expect refusal("game house, line") == "4: \"line\" could be won before \"house\""
   expect refusal("game p\npattern p\n...\n{each("...", ".x.")}")
     == "4: \"p\" would be won before the first call"
@@ -48,11 +50,22 @@ test "a prize is refused if even one of its shapes could come first" {
   expect refusal("game any-line, line") == "accepted"
 }
 
-test "each prize is compared with the one just ahead of it" {
-  file = sections.split("card\n1\n2\n3\ngame line, house, two-lines")
+test "the prizes before the last may be listed in any order" {
+  listed = each("corners, line, house", "line, corners, house", "two-lines, corners, line, house")
+  expect games_on_one_card("game {listed}")[0].prizes.map(prize => prize.name).join(", ") == listed
+}
+
+test "the last prize may be won on the same call as another" {
+  // This card has only two rows.
+  expect refusal("game {each("house, line, two-lines", "two-lines, line, house")}") == "accepted"
+}
+
+test "the last prize is compared with all of the others, and the first that it could beat is named" {
+  listed = each("line, house, two-lines", "house, line, two-lines", "house, corners, two-lines")
+  file = sections.split("card\n1\n2\n3\ngame {listed}")
   expect read(file, room.read(file)) fails Mistake {
+    line: some(5),
     message: "\"two-lines\" could be won before \"house\"",
-    ..,
   }
 }
 

@@ -250,6 +250,131 @@ fn refusal(message: Str) -> CommandResult {
   CommandResult { exit_code: 2, stderr: "bingo: {message}\n" }
 }
 
+// The game goes on line 6.
+fn on_three_tickets(game: Str) -> Text {
+  """
+    pace 12s
+    check 45s
+    gap 120s
+    time 3600s
+    chance 95%
+    game {game}
+    card
+       4 10 27 57 67
+       5 11 33 42 69
+       8 12 59 74 88
+    card
+      23 32 49 66 84
+       6 12 26 69 71
+       7 29 36 57 79
+    card
+       6 11 50 60 70
+      14 35 45 57 89
+       7 19 25 63 79
+    """
+}
+
+test "corners can be played ahead of a line and a house" with scenarios {
+  expected = """
+    Room: 3 cards, 90 balls
+
+    Prize: corners (all four corners)
+    First won between calls 4 and 89, after 61.3 on average.
+    Chance that it's shared: 13.33%
+
+    Prize: line (any one row)
+    First won between calls 5 and 86, after 53.9 on average.
+    Chance that it's shared: 3.80%
+
+    Prize: house (every number)
+    First won between calls 15 and 90, after 81.3 on average.
+    Chance that it's shared: 12.02%
+
+    Program: 2 games in 1:00:00
+    Chance of finishing on time: 100%
+
+    Game  Prizes                Over by (95% sure)
+       1  corners, line, house             0:19:51
+       2  corners, line, house             0:41:06
+
+    """
+  with_tool(() => {
+    expect run_command("--brief", input: on_three_tickets("corners, line, house"))
+      == CommandResult { stdout: expected }
+  })
+}
+
+test "a game's prizes are named as they were listed, and each takes a check" with scenarios {
+  input = """
+    balls 10
+    pace 10s
+    check 5s
+    gap 20s
+    time 250s
+    chance 50%
+    game two-lines, corners, line, house
+    card
+      1 2 3
+      4 5 6
+      7 8 9
+    card
+      2 3 10
+      5 9 1
+      7 4 6
+    """
+  expected = """
+    Room: 2 cards, 10 balls
+
+    Prize: two-lines (any two rows)
+    First won between calls 6 and 9, after 8.1 on average.
+    Chance that it's shared: 47/105
+
+    Prize: corners (all four corners)
+    First won between calls 4 and 10, after 8.0 on average.
+    Chance that it's shared: 1/7
+
+    Prize: line (any one row)
+    First won between calls 3 and 8, after 5.6 on average.
+    Chance that it's shared: 61/280
+
+    Prize: house (every number)
+    First won between calls 9 and 10, after 9.8 on average.
+    Chance that it's shared: 4/5
+
+    Program: 1 game in 0:04:10
+    Chance of finishing on time: 1
+
+    Game  Prizes                           Over by (50% sure)
+       1  two-lines, corners, line, house             0:02:00
+
+    """
+  with_tool(() => {
+    expect run_command("--brief --exact", input: input) == CommandResult { stdout: expected }
+  })
+}
+
+test "the same prizes in another order are another game" with scenarios {
+  input = one_card + "game one, line, house\ngame line, one, house\nchance 100%\n"
+  with_tool(() => {
+    expect run_command("", input: "{input}time 40s").stdout
+      .ends_with("\nNo time for: line, one, house\n")
+    expect run_command("", input: "{input}time 30s").stdout.ends_with("""
+      one, line, house                       50.00%
+      line, one, house                       50.00%
+
+      """)
+  })
+}
+
+test "a game is refused if its last prize could be won before another" with scenarios {
+  with_tool(() => {
+    expect run_command("", input: on_three_tickets("house, line, two-lines"))
+      == refusal("line 6: \"two-lines\" could be won before \"house\"")
+    expect run_command("", input: on_three_tickets("line, corners"))
+      == refusal("line 6: \"corners\" could be won before \"line\"")
+  })
+}
+
 test "bad input is refused" with scenarios {
   with_tool(() => {
     expect run_command("x") == refusal("\"x\": no such file or folder")

@@ -26,6 +26,8 @@ pub data Evening {
 
 fn title(game: [Pattern]) -> Text { game.map(prize => prize.title).join(", ") }
 
+const first_game_line = 10
+
 pub fn Evening.file(self) -> Text {
   var text = "balls {balls}\npattern first\nx .\n. .\n"
   text.add("pace {@pace}s\ncheck {@check}s\ngap {@gap}s\ntime {@available}s\nchance {@required}%\n")
@@ -70,18 +72,22 @@ fn Evening.wins(self, pattern: Pattern) -> List<Win> {
   })
 }
 
-// Whether some order wins one of a game's prizes before one that's listed ahead of it.
-pub fn Evening.has_prizes_out_of_order(self) -> Bool {
-  for game in @games {
-    for at in 1..game.size {
-      earlier = @wins(game[at - 1])
-      for order, win in @wins(game[at]) {
-        if win.call < earlier[order].call { return true }
+// A game is refused if some order wins its last prize before another. This gives the first such
+// game's line in the file, and the message.
+pub fn Evening.refusal(self) -> (Int, Text)? {
+  for at, game in @games {
+    last = game[game.size - 1]
+    endings = @wins(last)
+    for prize in game {
+      for order, win in @wins(prize) {
+        if endings[order].call < win.call {
+          return (first_game_line + at, "\"{last.title}\" could be won before \"{prize.title}\"")
+        }
       }
     }
   }
 
-  false
+  none
 }
 
 // Counts the evenings by when they end. A game goes on until all of its prizes have been won.
