@@ -97,6 +97,8 @@ to start with a full bag. They cover every run that finishes, and don't rule out
   of a win by now and of a shared prize are what a look at every possible draw would give. A prize
   is shared only if two cards win on the same call. (src/winning.stet defines these.)
 - A prize is counted with just the numbers that its pattern's shapes cover on each card.
+- The report's first line is written from the very cards and balls that the odds are worked out for.
+  Its wording and its two numbers are only tested.
 - However the balls fall, all of a game's prizes have been won by the call that wins its last one.
   Each game is timed by its last prize's odds, with a check for each prize.
 - A program is offered only if it meets your required chance of finishing on time, and the chance
@@ -117,10 +119,12 @@ to start with a full bag. They cover every run that finishes, and don't rule out
 
 **Only tested:**
 - Reading the file: that the cards, drawn patterns and settings are the ones you typed, that a good
-  file is accepted, and that a bad setting is refused. So are the standard patterns' shapes.
+  file is accepted, and that a bad setting is refused. So are the standard patterns' shapes, and
+  which prizes a refusal names.
 - Printing: which number goes where and in which form, the digits of a fraction, the rounding of
   times, the earliest, latest and average calls, the bars and the exit codes.
-- That the games take turns in the order listed.
+- That the games take turns in the order listed, and that one that's listed twice is named once
+  under "No time for" and "No program".
 - That a dozen tickets can be counted in the memory allowed, for a few deals. The times and limits
   above were measured by hand.
 

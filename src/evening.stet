@@ -1,6 +1,6 @@
 // Takes the host's file to the finished report.
 import ./counting { Megabytes, usual_memory }
-import ./games { Prize, names_tell_prizes_apart }
+import ./games { Prize, are_played_in, names_tell_prizes_apart }
 import ./odds { Odds, are_odds_of }
 import ./program { Required }
 import ./report { Style }
@@ -39,7 +39,10 @@ fn report_on(
   style: Style,
   memory: Megabytes,
 ) -> Report {
-  proved require names_tell_prizes_apart(wanted)
+  proved require names_tell_prizes_apart(wanted), are_played_in(wanted, hall)
+
+  // The report begins with the room whose cards and balls the odds are for.
+  claim if succeeds { result.text.starts_with("{report.room_text(hall)}\n") }
 
   // Each prize is shown with its own true odds, at the host's pace.
   claim before report.prize_text(prize, shown, pace, _) {
@@ -68,7 +71,7 @@ fn report_on(
     is_menu(menu, wanted, hall) and times == timing and chance == required
   }
 
-  var parts: List<Text> = [report.room_text(hall)], odds_by_prize = Map<Text, Odds>()
+  var parts = List<Text>(), odds_by_prize = Map<Text, Odds>()
   for done, game in wanted {
     invariant are_true(odds_by_prize, wanted, hall)
     invariant every earlier in wanted[..done] { are_counted(earlier.prizes, odds_by_prize) }
@@ -96,7 +99,8 @@ fn report_on(
     none => report.no_program_text(menu, timing, required, style)
   })
 
-  Report { text: parts.join("\n"), has_program: offer is not none }
+  text = "{report.room_text(hall)}\n{parts.join("\n")}"
+  Report { text, has_program: offer is not none }
 }
 
 fn count(prize: Prize, hall: Room, memory: Megabytes) -> Odds {

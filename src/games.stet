@@ -1,5 +1,5 @@
 // Reads the patterns and the games from the host's file.
-import ./cards { Grid, Shape, Standard, WinningSet, winning_sets }
+import ./cards { Grid, Shape, Standard, WinningSet, are_sets_for, winning_sets }
 import ./room { Room }
 import ./sections { Mistake, Row, Section }
 import ./winning { Draw, draw_of, is_complete, is_won }
@@ -53,10 +53,22 @@ spec fn is_told_apart(prize: Prize, others: [Prize]) -> Bool {
 spec fn is_as_named(prize: Prize, patterns: Map<Text, Pattern>, room: Room) -> Bool {
   patterns.get(prize.name) is some(pattern)
     and identical(prize.sets, winning_sets(room.cards, pattern.shapes))
+    and are_sets_for(prize.sets, room.cards, pattern.shapes)
+}
+
+// Every prize is played on all of the room's cards, and on no others.
+pub spec fn are_played_in(games: [Game], room: Room) -> Bool {
+  every game in games {
+    every prize in game.prizes {
+      any shapes: List<Shape> { are_sets_for(prize.sets, room.cards, shapes) }
+    }
+  }
 }
 
 pub fn read(file: [Section], room: Room) -> List<Game> {
-  claim if succeeds { names_tell_prizes_apart(result) }
+  claim if succeeds {
+    names_tell_prizes_apart(result) and are_played_in(result, room)
+  }
 
   patterns = read_patterns(file, room.grid)
   games = sections.all(file, :game).map(section => read_game(section, patterns, room))
