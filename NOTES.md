@@ -21,10 +21,10 @@ None.
 - Every game uses all of the cards and a full bag of balls, and every win is claimed on its call.
 - An evening that ends exactly when the time runs out is on time, and a chance that's exactly the
   required one is enough.
-- Every prize of a game is open from the first call, and is paid on the call that wins it, so it has
-  the same odds as when it's played alone. The report names a game's prizes as they were listed.
-- A game is refused if its last prize could be won before another on these cards. The same call is
-  fine. The message names the last prize, and the first listed one that it could come before.
+- A prize has the same odds in any game as when it's played alone. The report names a game's prizes
+  as they were listed.
+- A game's last prize may be won on the same call as another. If it could be won sooner, the refusal
+  names it and the first listed prize that it could come before.
 - A game is refused if it has a prize twice.
 - Each prize gets its own check, even if two are won on the same call. A shared prize gets just one.
 - Sharing is counted by cards, so a prize is shared even if one player holds both winning cards.
