@@ -8,14 +8,18 @@ None.
 2. The chance that someone has won never falls as calls go on, and reaches exactly one.
 3. A prize is shared only when two or more cards win on the same call. One card that finishes two
    lines at once is one winner.
-4. I'm offered a program only if it meets my required chance of finishing on time.
-5. I'm never told that nothing fits when one of my games does, and a program has no room for one more.
+4. I'm offered a program only if it meets my required chance of finishing on time. That chance and
+   each "Over by" are exact, before rounding, for the evening as printed, interval and finale included.
+5. No `game`, and no unplayed `once` line, could be added to a program and still meet that chance. I
+   get no program only if my finale doesn't fit alone or, with no finale, no game does.
 6. Rounding never makes a thing look certain or impossible when it isn't, or makes a chance of
    finishing on time look like enough when it isn't.
 7. A card or a setting that can't be right is refused, and never guessed at.
 8. However the balls fall, all of a game's prizes have been won by the call that wins its last one,
    so no game is timed as shorter than it is.
 9. The report's first line gives the numbers of cards and balls that its odds were worked out for.
+10. Every program ends with my finale, plays no `once` line twice, and has my interval exactly once,
+    between two games, unless it has only one game.
 
 ## Other rules
 - Every game uses all of the cards and a full bag of balls, and every win is claimed on its call.
@@ -29,6 +33,23 @@ None.
 - Each prize gets its own check, even if two are won on the same call. A shared prize gets just one.
 - Sharing is counted by cards, so a prize is shared even if one player holds both winning cards.
 - A program's length has no cap.
+- A file needs at least one `game`, `once` or `finale` line. Prizes are written and checked in the
+  same way after each, and their odds are printed in the order that these lines first name them.
+- Each `once` line counts by itself, even if another line has the same prizes.
+- `finale`, `interval` and `start` may each be given only once.
+- A game is added only if the whole evening still fits: the games so far, this one, the finale and
+  the interval. So a second game is left out if there's no time for the interval too.
+- The interval replaces one gap, even if it's shorter than the gap, or is 0s. It goes where the
+  halves' exact average lengths are most nearly equal, and ties go to the later place. A half's
+  length counts its calls, its checks and the gaps inside it.
+- The interval's row has no number. It's over by the previous game's time, before rounding, plus the
+  interval.
+- If the finale doesn't fit alone there's no program, even if another game would fit, and the table
+  has only the finale's row. With no finale, that table lists the `game` and `once` lines.
+- "No time for" names `game` and `once` lines, but never one that's the same as a game in the
+  program, even the finale.
+- `start` is from 00:00 to 23:59, with two digits on each side. It changes only the program's heading
+  and its "Over by" times.
 - Every report begins with a line such as `Room: 12 cards, 90 balls` (or `1 card`, `1 ball`) and a
   blank line, with any options and even if no game fits. A refused file, or a pattern that can't be
   counted, prints nothing on standard output.
@@ -46,6 +67,7 @@ None.
 - The required chance is from 0.01% to 100%, with at most two decimal places.
 - Percentages are rounded to the nearest 0.01%, but show as <0.01% or >99.99% in place of a false 0%
   or 100%. A game that just misses a required 95% shows as <95.00%.
-- Times are rounded up to the second, except that the time in which no game fits is rounded down.
+- Times are rounded up to the second, except that the time under "No program" is rounded down. With
+  `start`, each "Over by" is a time of day, rounded up to the minute, and midnight is 00:00.
 - A prize's table runs from the first call that can win to the last. Its Time column counts only
   the calls, and not the checks of other prizes.
