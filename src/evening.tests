@@ -21,6 +21,7 @@ const every_kind_of_line = """
   gap 2m
   time 9m
   chance 90.5%
+  start 23:55
   game p
   game line, house
   """
@@ -61,6 +62,7 @@ fn random_evening(edit rng: random.Rng) -> Evening {
     gap: rng.below(6),
     available: 20 + rng.below(70),
     required: min(1 + rng.below(120), 100),
+    start: [none, none, some(60 * rng.below(24 * 60)), some(24 * 60 * 60 - 60)][rng.below(4)],
   }
 }
 
@@ -122,7 +124,8 @@ fn random_file(edit rng: random.Rng, has_pattern: Bool) -> List<Text> {
   rows = 1 + rng.below(3)
   columns = 2 + rng.below(4)
   var lines: List<Text> = [
-    "balls 15", "pace 9s", "check 1m", "gap 2m", "time 9m", "chance 90%", "game house",
+    "balls 15", "pace 9s", "check 1m", "gap 2m", "time 9m", "chance 90%", "start 19:30",
+    "game house",
   ]
   if has_pattern {
     lines.append(["pattern all"] + List.filled(rows, "x ".repeat(columns)))

@@ -401,3 +401,32 @@ test "a reader that goes away ends the tool with 141" with scenarios {
     expect process.wait_for_exit(1m) == 141
   })
 }
+
+test "with a start, each game is over by a time of day, and no other time changes" with scenarios {
+  with_tool(() => {
+    plain = run_command("tiny").stdout
+    result = run_command("", input: "{tiny}start 23:58")
+    expect result.stdout == plain.cut_text("Program:").0 + """
+      Program: 2 games in 0:02:10 from 23:58
+      Chance of finishing on time: 93.75%
+
+      Game  Prizes  Over by (90% sure)
+         1  house                23:59
+         2  house                00:01
+
+      """
+
+    rushed = tiny.replace("2m10s", "39s")
+    expect run_command("", input: "{rushed}start 23:58") == run_command("", input: rushed)
+  })
+}
+
+test "a start with one digit for the hour is refused" with scenarios {
+  with_tool(() => {
+    expect run_command("", input: one_card + "start 7:30\ngame house\ntime 60s\nchance 95%")
+      == refusal(
+        "line 7: start has to be a time of day from 00:00 to 23:59, "
+          + "with two digits on each side, such as 19:30"
+      )
+  })
+}

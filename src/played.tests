@@ -22,6 +22,7 @@ pub data Evening {
   gap: Int,
   available: Int,
   required: Int,
+  start: Int? = none,
 }
 
 fn title(game: [Pattern]) -> Text { game.map(prize => prize.title).join(", ") }
@@ -37,6 +38,7 @@ pub fn Evening.file(self) -> Text {
     text.add("card\n{squares[0]} {squares[1]}\n{squares[2]} {squares[3]}\n")
   }
 
+  if @start is some(start) { text.add("start {time_of_day(start)}\n") }
   text
 }
 
@@ -153,6 +155,21 @@ fn clock(seconds: Int) -> Text {
   "0:{(seconds / 60).zero_pad(2)}:{(seconds % 60).zero_pad(2)}"
 }
 
+// The first whole minute that isn't before this second.
+fn time_of_day(second: Int) -> Text {
+  var hour = 0, minute = 0
+  for _ in 0..second by 60 {
+    minute = (minute + 1) % 60
+    if minute == 0 { hour = (hour + 1) % 24 }
+  }
+
+  "{hour.zero_pad(2)}:{minute.zero_pad(2)}"
+}
+
+fn Evening.shown(self, time: Int) -> Text {
+  @start.map(start => time_of_day(start + time)) else clock(time)
+}
+
 fn Evening.prize_lines(self, prize: Pattern) -> List<Text> {
   wins = @wins(prize)
   calls = wins.map(win => win.call).sorted()
@@ -187,14 +204,15 @@ fn Evening.program_lines(self) -> List<Text> {
     ] + named.map(game => "{title(game)} {@on_time([game])}")
   }
 
+  from = @start.map(start => " from {time_of_day(start)}") else ""
   var lines: List<Text> = [
-    "Program: {program.size.with_noun("game", "games")} in {clock(@available)}",
+    "Program: {program.size.with_noun("game", "games")} in {clock(@available)}{from}",
     "Chance of finishing on time: {@on_time(program)}",
     "Game Prizes Over by ({@required}% sure)",
   ]
   for at, game in program {
     time = @over_by(program[..at + 1]) else panic("the game was added because it fits")
-    lines.push("{at + 1} {title(game)} {clock(time)}")
+    lines.push("{at + 1} {title(game)} {@shown(time)}")
   }
 
   left_out = named.filter(game => not program.has(game)).map(game => title(game))

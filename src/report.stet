@@ -69,12 +69,12 @@ pub fn program_text(
 ) -> Text {
   var rows: List<List<Text>> = [["Game", "Prizes", "Over by ({required_text(required)} sure)"]]
   for at, game in program.games {
-    rows.push(["{at + 1}", game.name, clock(program.over_by[at])])
+    rows.push(["{at + 1}", game.name, over_by_text(program.over_by[at], timing)])
   }
 
-  var text =
-    "Program: {program.games.size.with_noun("game", "games")} in {clock(timing.available)}\n"
-  text.add("Chance of finishing on time: {style.show(program.on_time)}\n\n")
+  var text = "Program: {program.games.size.with_noun("game", "games")} in {clock(timing.available)}"
+  if timing.start is some(start) { text.add(" from {time_of_day(start)}") }
+  text.add("\nChance of finishing on time: {style.show(program.on_time)}\n\n")
   text.add(unicode.format_table(rows, [:right, :left, :right]))
   left_out =
     once_each(menu).filter(game => not program.games.any(played => played.name == game.name))
@@ -110,6 +110,16 @@ fn required_text(required: Required) -> Text {
   "{Percentage.units(required).text().without_trailing_zeros()}%"
 }
 
+fn over_by_text(elapsed: Int, timing: Timing) -> Text {
+  if timing.start is some(start) { time_of_day(start + elapsed) } else { clock(elapsed) }
+}
+
+// Rounds up to a whole minute, so that "over by" stays true, and starts again at midnight.
+fn time_of_day(since_midnight: Int) -> Text {
+  minutes = since_midnight.ceil_div(60_000)
+  "{(minutes / 60 % 24).zero_pad(2)}:{(minutes % 60).zero_pad(2)}"
+}
+
 // Rounds up to a whole second, so that "over by" stays true.
 fn clock(milliseconds: Int) -> Text {
   seconds = milliseconds.ceil_div(1000)
@@ -117,4 +127,6 @@ fn clock(milliseconds: Int) -> Text {
 }
 
 expect clock(0) == "0:00:00" and clock(59_001) == "0:01:00" and clock(36_610_000) == "10:10:10"
+expect time_of_day(0) == "00:00" and time_of_day(1) == "00:01" and time_of_day(60_000) == "00:01"
+expect time_of_day(86_340_000) == "23:59" and time_of_day(86_340_001) == "00:00"
 expect required_text(10_000) == "100%" and required_text(9950) == "99.5%"

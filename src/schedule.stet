@@ -12,8 +12,9 @@ pub const longest_time = 24 * 60 * 60 * 1000
 pub type Time = Int where 0 <= it <= longest_time
 pub type Pace = Int where 1000 <= it <= longest_time
 
-// `check` is spent on each prize, and `gap` between one game and the next.
-pub data Timing { pace: Pace, check: Time = 0, gap: Time = 0, available: Time }
+// `check` is spent on each prize, and `gap` between one game and the next. `start` is counted from
+// midnight, and only changes how times are shown.
+pub data Timing { pace: Pace, check: Time = 0, gap: Time = 0, available: Time, start: Time? = none }
 
 // The calls stop when the last prize is won, so `length` is that prize's odds.
 pub data Game { name: Text, prizes: Size, length: Odds }

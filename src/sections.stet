@@ -11,6 +11,7 @@ pub table Keyword | has_rows: Bool {
   gap             | false
   time            | false
   chance          | false
+  start           | false
 }
 
 // `line` is none if the mistake is something that the file leaves out.

@@ -1,4 +1,4 @@
-// Reads the pace, the time available and the required chance from the host's file.
+// Reads the evening's times and the required chance from the host's file.
 import time
 import ./chance { Percentage }
 import ./program { Required }
@@ -12,6 +12,7 @@ pub fn read_timing(file: [Section]) -> Timing {
     check: read_pause(file, :check),
     gap: read_pause(file, :gap),
     available: read_time(needed(file, :time, "1h30m")),
+    start: sections.setting(file, :start).map(section => read_start(section)),
   }
 }
 
@@ -43,6 +44,18 @@ fn parse_time(text: Str) -> Time? {
   duration = try time.parse_duration(text)
   if duration.micros() % 1000 != 0 { return none }
   Time.of(duration.ms())
+}
+
+fn read_start(section: Section) -> Time {
+  parse_start(section.value) else fail section.mistake(
+    "start has to be a time of day from 00:00 to 23:59, with two digits on each side, such as 19:30"
+  )
+}
+
+fn parse_start(text: Str) -> Time? {
+  // The library would also accept seconds.
+  if text.size != "HH:MM".size { return none }
+  (try time.TimeOfDay.parse(text)).ms_since_midnight()
 }
 
 fn parse_required(text: Str) -> Required? {

@@ -22,6 +22,39 @@ test "a time that can't be right is refused" {
   }
 }
 
+test "a start is any time of day, with two digits on each side" {
+  for minutes in 0..24 * 60 {
+    written = "{(minutes / 60).zero_pad(2)}:{(minutes % 60).zero_pad(2)}"
+    expect timing("pace 9s\ntime 1h\nstart {written}").start == some(minutes * 60_000)
+  }
+}
+
+test "a start that might mean something else is refused" {
+  written = each(
+    "",
+    "7:30",
+    "07:3",
+    "007:3",
+    "+7:30",
+    "7: 30",
+    "1930",
+    "19.30",
+    "7:30p",
+    "24:00",
+    "19:60",
+    "19:30:00",
+    "07:30 pm",
+  )
+  expect timing("pace 9s\ntime 1h\nstart {written}") fails Mistake { line: some(3), .. }
+}
+
+test "a start is given only once" {
+  expect timing("start 19:30\npace 9s\ntime 1h\nstart 19:30") fails Mistake {
+    line: some(4),
+    message: "start is given twice",
+  }
+}
+
 test "the required chance is a percentage" {
   expect required("chance 95%") == 9500
   expect required("chance 99.5 %") == 9950
