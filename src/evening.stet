@@ -27,6 +27,7 @@ pub fn work_out(text: Str, style: Style, memory: Megabytes = usual_memory) -> Re
 spec fn is_menu(menu: [Game], wanted: [games.Game], hall: Room) -> Bool {
   menu.size == wanted.size and every at, game in wanted {
     menu[at].prizes == game.prizes.size
+      and menu[at].kind == game.kind
       and are_odds_of(menu[at].length, hall.balls, game.prizes[game.prizes.size - 1].sets)
   }
 }
@@ -91,6 +92,7 @@ fn report_on(
     name: game.prizes.map(prize => prize.name).join(", "),
     prizes: game.prizes.size,
     length: odds_by_prize[game.last_prize().name],
+    kind: game.kind,
   })
 
   offer = program.arrange(menu, timing, required)

@@ -1,5 +1,5 @@
 import random
-import ./played { Evening, Pattern, SmallCard }
+import ./played { Evening, Line, Pattern, SmallCard }
 import ./sections { Keyword, Mistake }
 
 const every_kind_of_line = """
@@ -23,6 +23,7 @@ const every_kind_of_line = """
   chance 90.5%
   start 23:55
   game p
+  once house
   game line, house
   """
 
@@ -50,13 +51,17 @@ fn random_game(edit rng: random.Rng) -> List<Pattern> {
   prizes
 }
 
+fn random_line(edit rng: random.Rng) -> Line {
+  Line { keyword: if rng.below(3) == 0 { :once } else { :game }, prizes: random_game(edit rng) }
+}
+
 // A game takes at least 10s, so there are few enough of them to count their orders in an Int.
 fn random_evening(edit rng: random.Rng) -> Evening {
   cards = 1 + rng.below(4)
   games = 1 + rng.below(3)
   Evening {
     cards: List.filled_by(cards, _ => random_card(edit rng)),
-    games: List.filled_by(games, _ => random_game(edit rng)),
+    lines: List.filled_by(games, _ => random_line(edit rng)),
     pace: 10 + rng.below(3),
     check: rng.below(4),
     gap: rng.below(6),
@@ -95,7 +100,7 @@ test "any three prizes, in any order, are played or refused as in that room" {
   game = List.filled_by(3, _ => unused.remove(each(0..unused.size)))
   expect_as_played(Evening {
     cards: [[1, 2, 3, 4], [2, 5, 1, each(3, 0)]],
-    games: [game],
+    lines: [Line { prizes: game }],
     pace: 10,
     check: 1,
     gap: 0,
@@ -110,11 +115,24 @@ test "however a list repeats its games, each is named once and keeps all of its 
   kinds: List<List<Pattern>> = [[:first], [:house], [:line, :house]]
   expect_as_played(Evening {
     cards: [[1, 2, 3, 4], [2, 5, 1, 0]],
-    games: [kinds[each(0..3)], kinds[each(0..3)], kinds[each(0..3)]],
+    lines: List.filled_by(3, _ => Line { prizes: kinds[each(0..3)] }),
     pace: 10,
     check: 1,
     gap: 0,
     available: each(20, 35, 110),
+    required: 75,
+  })
+}
+
+test "each line counts by itself, whatever other lines have the same prizes" {
+  kinds: List<List<Pattern>> = [[:first], [:house]]
+  expect_as_played(Evening {
+    cards: [[1, 2, 3, 4], [2, 5, 1, 0]],
+    lines: List.filled_by(3, _ => Line { keyword: each(:game, :once), prizes: kinds[each(0..2)] }),
+    pace: 10,
+    check: 1,
+    gap: 0,
+    available: each(20, 35, 130),
     required: 75,
   })
 }
@@ -125,7 +143,7 @@ fn random_file(edit rng: random.Rng, has_pattern: Bool) -> List<Text> {
   columns = 2 + rng.below(4)
   var lines: List<Text> = [
     "balls 15", "pace 9s", "check 1m", "gap 2m", "time 9m", "chance 90%", "start 19:30",
-    "game house",
+    "game house", "once line",
   ]
   if has_pattern {
     lines.append(["pattern all"] + List.filled(rows, "x ".repeat(columns)))

@@ -1,7 +1,8 @@
 // Reads the patterns and the games from the host's file.
 import ./cards { Grid, Shape, Standard, WinningSet, are_sets_for, winning_sets }
 import ./room { Room }
-import ./sections { Mistake, Row, Section }
+import ./schedule { Kind }
+import ./sections { Keyword, Mistake, Row, Section }
 import ./winning { Draw, draw_of, is_complete, is_won }
 
 type Pattern { meaning: Text, shapes: List<Shape> }
@@ -10,7 +11,7 @@ type Pattern { meaning: Text, shapes: List<Shape> }
 pub data Prize { name: Text, meaning: Text, sets: List<WinningSet> }
 
 // One run of calls, which goes on until its last prize is won. The others may be won in any order.
-pub type Game { pub readonly prizes: List<Prize> }
+pub type Game { pub readonly prizes: List<Prize>, pub readonly kind: Kind }
   // However the balls fall, the last prize isn't won before any of the others.
   claim ends_with_last_prize(@prizes)
 
@@ -71,12 +72,19 @@ pub fn read(file: [Section], room: Room) -> List<Game> {
   }
 
   patterns = read_patterns(file, room.grid)
-  games = sections.all(file, :game).map(section => read_game(section, patterns, room))
+  games =
+    file.filter_map(section => read_game(section, try kind_of(section.keyword), patterns, room))
   if games.is_empty() {
     fail Mistake { line: none, message: "there are no games, such as \"game line\"" }
   }
 
   games
+}
+
+table kind_of(keyword: Keyword) -> Kind? {
+  :game => :repeated
+  :once => :once
+  else  => none
 }
 
 fn read_patterns(file: [Section], grid: Grid) -> Map<Text, Pattern> {
@@ -124,7 +132,7 @@ fn read_shape(rows: [Row], section: Section, grid: Grid) -> Shape {
   shape
 }
 
-fn read_game(section: Section, patterns: Map<Text, Pattern>, room: Room) -> Game {
+fn read_game(section: Section, kind: Kind, patterns: Map<Text, Pattern>, room: Room) -> Game {
   claim if succeeds {
     every prize in result.prizes { is_as_named(prize, patterns, room) }
   }
@@ -139,10 +147,10 @@ fn read_game(section: Section, patterns: Map<Text, Pattern>, room: Room) -> Game
     prizes.push(prize)
   }
 
-  Game(prizes, section)
+  Game(prizes, kind, section)
 }
 
-fn Game.new(take prizes: List<Prize>, section: Section) -> Game {
+fn Game.new(take prizes: List<Prize>, kind: Kind, section: Section) -> Game {
   require not prizes.is_empty()
 
   // The prizes stay as they were listed, and are refused only if the last could really come early.
@@ -159,7 +167,7 @@ fn Game.new(take prizes: List<Prize>, section: Section) -> Game {
     }
   }
 
-  Game { prizes }
+  Game { prizes, kind }
 }
 
 fn read_prize(name: Str, section: Section, patterns: Map<Text, Pattern>, room: Room) -> Prize {

@@ -15,6 +15,17 @@ test "a game may have several prizes" {
     == [["corners"], ["line", "two-lines", "house"]]
 }
 
+test "games of every kind are kept in the order listed" {
+  expect games_on_one_card("once house\ngame line\nonce line, house")
+      .map(game => (game.kind, game.prizes.size))
+    == [(:once, 1), (:repeated, 1), (:once, 2)]
+}
+
+test "prizes are checked in the same way on every kind of line" {
+  prizes = each("", "lines", "line, line", "house, line", "line, house")
+  expect refusal("once {prizes}") == refusal("game {prizes}")
+}
+
 test "a drawn pattern is won by any of its shapes" {
   games = games_on_one_card("game big V\npattern big V\nx . X\n. x .\nor\n.x.\nx.x")
   prize = games[0].last_prize()

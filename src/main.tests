@@ -430,3 +430,20 @@ test "a start with one digit for the hour is refused" with scenarios {
       )
   })
 }
+
+test "once lines are named when there's no time for them, and when no game fits" with scenarios {
+  input = one_card + "once house\ngame one\nonce one, house\nonce one\n"
+  with_tool(() => {
+    expect run_command("", input: "{input}time 30s\nchance 75%").stdout
+      .ends_with("\nNo time for: house; one, house\n")
+    expect run_command("--exact", input: "{input}time 30s\nchance 95%").stdout.ends_with("""
+      No program: no game is 95% sure to finish in 0:00:30
+
+      Prizes      Chance of finishing on time
+      house                               1/2
+      one                                 3/4
+      one, house                          1/2
+
+      """)
+  })
+}

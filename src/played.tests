@@ -13,10 +13,14 @@ pub table Pattern | title: Str | meaning: Str {
   house           | "house"    | "every number"
 }
 
+pub type Keyword = game | once
+
+pub data Line { keyword: Keyword = :game, prizes: List<Pattern> }
+
 // Times are in seconds, and `required` is in percent.
 pub data Evening {
   cards: List<SmallCard>,
-  games: List<List<Pattern>>,
+  lines: List<Line>,
   pace: Int,
   check: Int,
   gap: Int,
@@ -27,12 +31,14 @@ pub data Evening {
 
 fn title(game: [Pattern]) -> Text { game.map(prize => prize.title).join(", ") }
 
+fn Evening.games(self) -> List<List<Pattern>> { @lines.map(line => line.prizes) }
+
 const first_game_line = 10
 
 pub fn Evening.file(self) -> Text {
   var text = "balls {balls}\npattern first\nx .\n. .\n"
   text.add("pace {@pace}s\ncheck {@check}s\ngap {@gap}s\ntime {@available}s\nchance {@required}%\n")
-  for game in @games { text.add("game {title(game)}\n") }
+  for line in @lines { text.add("{line.keyword.name} {title(line.prizes)}\n") }
   for card in @cards {
     squares = card.map(number => if number == 0 { "*" } else { "{number}" })
     text.add("card\n{squares[0]} {squares[1]}\n{squares[2]} {squares[3]}\n")
@@ -77,7 +83,7 @@ fn Evening.wins(self, pattern: Pattern) -> List<Win> {
 // A game is refused if some order wins its last prize before another. This gives the first such
 // game's line in the file, and the message.
 pub fn Evening.refusal(self) -> (Int, Text)? {
-  for at, game in @games {
+  for at, game in @games() {
     last = game[game.size - 1]
     endings = @wins(last)
     for prize in game {
@@ -132,15 +138,17 @@ fn Evening.on_time(self, games: [List<Pattern>]) -> Text {
 }
 
 pub fn Evening.program(self) -> List<List<Pattern>> {
-  var program = List<List<Pattern>>(), skipped = 0, turn = 0
-  while skipped < @games.size {
-    game = @games[turn % @games.size]
-    turn += 1
+  var program = List<List<Pattern>>(), queue = copy @lines, skipped = 0
+  while skipped < queue.size {
+    line = queue.remove(0)
     skipped += 1
-    if @over_by(program + [game]) is not none {
-      program.push(game)
+    if @over_by(program + [line.prizes]) is not none {
+      program.push(line.prizes)
       skipped = 0
+      if line.keyword == :once { continue }
     }
+
+    queue.push(line)
   }
 
   program
@@ -194,7 +202,7 @@ fn Evening.prize_lines(self, prize: Pattern) -> List<Text> {
 fn Evening.program_lines(self) -> List<Text> {
   // Each game is named once, where it was first listed.
   var named = List<List<Pattern>>()
-  for game in @games { named.push_unique(game) }
+  for game in @games() { named.push_unique(game) }
 
   program = @program()
   if program.is_empty() {
@@ -223,7 +231,7 @@ fn Evening.program_lines(self) -> List<Text> {
 // The report with --exact, without its bars, blank lines and padding.
 pub fn Evening.report(self) -> List<Text> {
   var prizes = List<Pattern>()
-  for prize in @games.flat_map(game => game) { prizes.push_unique(prize) }
+  for prize in @games().flat_map(game => game) { prizes.push_unique(prize) }
   room = "Room: {@cards.size} card{if @cards.size == 1 { "" } else { "s" }}, {balls} balls"
   [room] + prizes.flat_map(prize => @prize_lines(prize)) + @program_lines()
 }

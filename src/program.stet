@@ -14,6 +14,12 @@ spec fn are_over_by(games: [Game], timing: Timing, times: [Int], required: Int) 
     and every at in 0..games.size { is_over_by(games[..at + 1], timing, times[at], required) }
 }
 
+spec fn are_from(menu: [Game], games: [Game]) -> Bool {
+  every game in games {
+    menu.has(game) and (game.kind == :repeated or games.count_of(game) <= menu.count_of(game))
+  }
+}
+
 // Goes round the host's games in order, and adds each one that still fits, until none does.
 pub fn arrange(menu: [Game], timing: Timing, required: Required) -> Program? {
   // A program meets the required chance, and the chance that comes with it is the true one.
@@ -23,10 +29,15 @@ pub fn arrange(menu: [Game], timing: Timing, required: Required) -> Program? {
       and offer.on_time.whole.value() == evenings(offer.games)
   }
 
-  // It's made of the host's games, and has no room for another at its end.
+  // It's made of the host's games, and no `once` line is played twice.
+  claim if result is some(offer) { offer.games.size > 0 and are_from(menu, offer.games) }
+
+  // It has no room at its end for a `game`, or for a `once` line that hasn't been played.
   claim if result is some(offer) {
-    offer.games.size > 0 and every game in offer.games { menu.has(game) } and every game in menu {
-      not is_likely_on_time(offer.games + [game], timing, required)
+    every game in menu {
+      if game.kind == :repeated or offer.games.count_of(game) < menu.count_of(game) {
+        not is_likely_on_time(offer.games + [game], timing, required)
+      }
     }
   }
 
@@ -43,6 +54,7 @@ pub fn arrange(menu: [Game], timing: Timing, required: Required) -> Program? {
 
     planned = plan.games.size
     for game in menu {
+      if not has_turn(game, menu, plan.games) { continue }
       chance = plan.chance_with(game)
       if not chance.is_at_least(required) { continue }
       plan.add(game)
@@ -58,4 +70,12 @@ pub fn arrange(menu: [Game], timing: Timing, required: Required) -> Program? {
   }
 
   Program { games: plan.games, over_by, on_time: try on_time }
+}
+
+fn has_turn(game: Game, menu: [Game], played: [Game]) -> Bool {
+  match game.kind {
+    :repeated => true
+    // Several lines may have the same game, and it's played once for each.
+    :once => played.count(other => other == game) < menu.count(other => other == game)
+  }
 }

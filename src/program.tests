@@ -23,6 +23,15 @@ test "a chance that's met exactly is enough" {
   expect names(arrange(menu, calls(2), 5001)) == "nothing"
 }
 
+test "a once game takes its turn, and then drops out" {
+  special = Game { ..samples.game_needing(4), kind: :once }
+  usual = samples.game_needing(1)
+  expect names(arrange([usual, special], calls(20), 10_000)) == "1 4 1 1 1"
+  expect names(arrange([special, usual, special], calls(20), 10_000)) == "4 1 4 1 1"
+  expect names(arrange([special, samples.game_needing(4), usual], calls(20), 10_000)) == "4 4 1 4 1"
+  expect names(arrange([special], calls(20), 10_000)) == "4"
+}
+
 test "no games make no program" { expect arrange([], calls(5), 1) is none }
 
 // Tries all 24 orders of the four balls in every game. Returns how many of the evenings end by the

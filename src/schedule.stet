@@ -16,8 +16,11 @@ pub type Pace = Int where 1000 <= it <= longest_time
 // midnight, and only changes how times are shown.
 pub data Timing { pace: Pace, check: Time = 0, gap: Time = 0, available: Time, start: Time? = none }
 
+// Whether a game has a turn in every round, or drops out once it's played.
+pub type Kind = repeated | once
+
 // The calls stop when the last prize is won, so `length` is that prize's odds.
-pub data Game { name: Text, prizes: Size, length: Odds }
+pub data Game { name: Text, prizes: Size, length: Odds, kind: Kind = :repeated }
 
 // Of `outcomes` equally likely evenings, `within[n]` need at most n calls for all of the games.
 // `pauses` is the time that's spent on anything but calls.

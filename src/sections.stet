@@ -6,6 +6,7 @@ pub table Keyword | has_rows: Bool {
   card            | true
   pattern         | true
   game            | false
+  once            | false
   pace            | false
   check           | false
   gap             | false
