@@ -25,6 +25,7 @@ const every_kind_of_line = """
   game p
   once house
   game line, house
+  finale line
   """
 
 // Changes one byte, or cuts the file off there.
@@ -58,10 +59,11 @@ fn random_line(edit rng: random.Rng) -> Line {
 // A game takes at least 10s, so there are few enough of them to count their orders in an Int.
 fn random_evening(edit rng: random.Rng) -> Evening {
   cards = 1 + rng.below(4)
-  games = 1 + rng.below(3)
+  var lines = List.filled_by(1 + rng.below(3), _ => random_line(edit rng))
+  if rng.below(2) == 0 { lines[rng.below(lines.size)].keyword = :finale }
   Evening {
     cards: List.filled_by(cards, _ => random_card(edit rng)),
-    lines: List.filled_by(games, _ => random_line(edit rng)),
+    lines,
     pace: 10 + rng.below(3),
     check: rng.below(4),
     gap: rng.below(6),
@@ -126,9 +128,14 @@ test "however a list repeats its games, each is named once and keeps all of its 
 
 test "each line counts by itself, whatever other lines have the same prizes" {
   kinds: List<List<Pattern>> = [[:first], [:house]]
+  keywords: List<played.Keyword> = [
+    each(:game, :once),
+    each(:game, :once, :finale),
+    each(:game, :once),
+  ]
   expect_as_played(Evening {
     cards: [[1, 2, 3, 4], [2, 5, 1, 0]],
-    lines: List.filled_by(3, _ => Line { keyword: each(:game, :once), prizes: kinds[each(0..2)] }),
+    lines: keywords.map(keyword => Line { keyword, prizes: kinds[each(0..2)] }),
     pace: 10,
     check: 1,
     gap: 0,
@@ -143,7 +150,7 @@ fn random_file(edit rng: random.Rng, has_pattern: Bool) -> List<Text> {
   columns = 2 + rng.below(4)
   var lines: List<Text> = [
     "balls 15", "pace 9s", "check 1m", "gap 2m", "time 9m", "chance 90%", "start 19:30",
-    "game house", "once line",
+    "game house", "once line", "finale house",
   ]
   if has_pattern {
     lines.append(["pattern all"] + List.filled(rows, "x ".repeat(columns)))

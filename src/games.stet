@@ -74,6 +74,7 @@ pub fn read(file: [Section], room: Room) -> List<Game> {
   patterns = read_patterns(file, room.grid)
   games =
     file.filter_map(section => read_game(section, try kind_of(section.keyword), patterns, room))
+  _ = sections.setting(file, :finale)  // This refuses a second one.
   if games.is_empty() {
     fail Mistake { line: none, message: "there are no games, such as \"game line\"" }
   }
@@ -82,9 +83,10 @@ pub fn read(file: [Section], room: Room) -> List<Game> {
 }
 
 table kind_of(keyword: Keyword) -> Kind? {
-  :game => :repeated
-  :once => :once
-  else  => none
+  :game   => :repeated
+  :once   => :once
+  :finale => :finale
+  else    => none
 }
 
 fn read_patterns(file: [Section], grid: Grid) -> Map<Text, Pattern> {

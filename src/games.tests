@@ -16,14 +16,18 @@ test "a game may have several prizes" {
 }
 
 test "games of every kind are kept in the order listed" {
-  expect games_on_one_card("once house\ngame line\nonce line, house")
+  expect games_on_one_card("once house\nfinale house\ngame line\nonce line, house")
       .map(game => (game.kind, game.prizes.size))
-    == [(:once, 1), (:repeated, 1), (:once, 2)]
+    == [(:once, 1), (:finale, 1), (:repeated, 1), (:once, 2)]
 }
 
 test "prizes are checked in the same way on every kind of line" {
   prizes = each("", "lines", "line, line", "house, line", "line, house")
-  expect refusal("once {prizes}") == refusal("game {prizes}")
+  expect refusal("{each("once", "finale")} {prizes}") == refusal("game {prizes}")
+}
+
+test "there's only one finale" {
+  expect refusal("finale house\nfinale {each("line", "house")}") == "5: finale is given twice"
 }
 
 test "a drawn pattern is won by any of its shapes" {

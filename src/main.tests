@@ -447,3 +447,49 @@ test "once lines are named when there's no time for them, and when no game fits"
       """)
   })
 }
+
+test "if the finale doesn't fit alone there's no program, though another game would fit"
+    with scenarios {
+  input = one_card + "time 30s\nchance 75%\ngame one\nfinale house"
+  expected = """
+    Room: 1 card, 4 balls
+
+    Prize: one (as drawn)
+    First won between calls 1 and 4, after 2.5 on average.
+    Chance that it's shared: 0
+
+    Prize: house (every number)
+    First won between calls 2 and 4, after 3.3 on average.
+    Chance that it's shared: 0
+
+    No program: the finale isn't 75% sure to finish in 0:00:30
+
+    Prizes  Chance of finishing on time
+    house                           1/2
+
+    """
+  with_tool(() => {
+    expect run_command("--brief --exact", input: input)
+      == CommandResult { exit_code: 1, stdout: expected }
+  })
+}
+
+test "a finale that just misses the required chance isn't shown as meeting it" with scenarios {
+  input = "balls 3\ncard\n1\nfinale house\npace 10s\ntime 20.5s\nchance 66.67%"
+  with_tool(() => {
+    expect run_command("", input: input).stdout.ends_with("""
+      No program: the finale isn't 66.67% sure to finish in 0:00:20
+
+      Prizes  Chance of finishing on time
+      house                       <66.67%
+
+      """)
+  })
+}
+
+test "a second finale is refused" with scenarios {
+  with_tool(() => {
+    expect run_command("", input: one_card + "finale house\nfinale line\ntime 60s\nchance 95%")
+      == refusal("line 8: finale is given twice")
+  })
+}

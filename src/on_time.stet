@@ -28,7 +28,7 @@ pub spec fn ending_with(earlier: [Game], last: Game, limit: Int, timing: Timing,
     + ending_with(earlier, last, calls, timing, time)
 }
 
-spec fn time_left(earlier: [Game], last: Game, calls: Int, timing: Timing, time: Int) -> Int {
+pub spec fn time_left(earlier: [Game], last: Game, calls: Int, timing: Timing, time: Int) -> Int {
   gap = if earlier.is_empty() { 0 } else { timing.gap }
   time - calls * timing.pace - last.prizes * timing.check - gap
 }
@@ -57,9 +57,12 @@ pub spec fn could_happen(games: [Game], calls: [Size]) -> Bool {
 }
 
 pub spec fn time_taken(games: [Game], calls: [Size], timing: Timing) -> Int {
-  calls.sum() * timing.pace
-    + games.sum(game => game.prizes) * timing.check
-    + max(games.size - 1, 0) * timing.gap
+  calls.sum() * timing.pace + pauses(games, timing)
+}
+
+// The time that's spent on anything but calls.
+pub spec fn pauses(games: [Game], timing: Timing) -> Int {
+  games.sum(game => game.prizes) * timing.check + max(games.size - 1, 0) * timing.gap
 }
 
 // A host who asks for 100% can't run late, however the balls fall.

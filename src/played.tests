@@ -13,7 +13,7 @@ pub table Pattern | title: Str | meaning: Str {
   house           | "house"    | "every number"
 }
 
-pub type Keyword = game | once
+pub type Keyword = game | once | finale
 
 pub data Line { keyword: Keyword = :game, prizes: List<Pattern> }
 
@@ -137,12 +137,18 @@ fn Evening.on_time(self, games: [List<Pattern>]) -> Text {
   fraction(ended_by(endings, @available), endings.values().sum())
 }
 
+fn Evening.finale(self) -> List<List<Pattern>> {
+  @lines.filter(line => line.keyword == :finale).map(line => line.prizes)
+}
+
 pub fn Evening.program(self) -> List<List<Pattern>> {
-  var program = List<List<Pattern>>(), queue = copy @lines, skipped = 0
+  if not @finale().is_empty() and @over_by(@finale()) is none { return [] }
+  var program = List<List<Pattern>>(), skipped = 0
+  var queue = @lines.filter(line => line.keyword != :finale)
   while skipped < queue.size {
     line = queue.remove(0)
     skipped += 1
-    if @over_by(program + [line.prizes]) is not none {
+    if @over_by(program + [line.prizes] + @finale()) is not none {
       program.push(line.prizes)
       skipped = 0
       if line.keyword == :once { continue }
@@ -151,7 +157,7 @@ pub fn Evening.program(self) -> List<List<Pattern>> {
     queue.push(line)
   }
 
-  program
+  program + @finale()
 }
 
 fn fraction(part: Int, whole: Int) -> Text {
@@ -205,6 +211,14 @@ fn Evening.program_lines(self) -> List<Text> {
   for game in @games() { named.push_unique(game) }
 
   program = @program()
+  if program.is_empty() and @finale() is [finale] {
+    return [
+      "No program: the finale isn't {@required}% sure to finish in {clock(@available)}",
+      "Prizes Chance of finishing on time",
+      "{title(finale)} {@on_time([finale])}",
+    ]
+  }
+
   if program.is_empty() {
     return [
       "No program: no game is {@required}% sure to finish in {clock(@available)}",

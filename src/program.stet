@@ -20,8 +20,14 @@ spec fn are_from(menu: [Game], games: [Game]) -> Bool {
   }
 }
 
-// Goes round the host's games in order, and adds each one that still fits, until none does.
+// The finale, as a list that's empty if the host has none.
+pub fn finale_of(menu: [Game]) -> List<Game> { menu.filter(game => game.kind == :finale) }
+
+// Goes round the host's games in order, and adds each one that still fits ahead of the finale,
+// until none does.
 pub fn arrange(menu: [Game], timing: Timing, required: Required) -> Program? {
+  spec ending = menu.filter(game => game.kind == :finale)
+
   // A program meets the required chance, and the chance that comes with it is the true one.
   claim if result is some(offer) {
     is_likely_on_time(offer.games, timing, required)
@@ -29,14 +35,23 @@ pub fn arrange(menu: [Game], timing: Timing, required: Required) -> Program? {
       and offer.on_time.whole.value() == evenings(offer.games)
   }
 
-  // It's made of the host's games, and no `once` line is played twice.
+  // It's made of the host's games, and neither a `once` line nor the finale is played twice.
   claim if result is some(offer) { offer.games.size > 0 and are_from(menu, offer.games) }
 
-  // It has no room at its end for a `game`, or for a `once` line that hasn't been played.
+  // It ends with the finale.
+  claim if result is some(offer) {
+    offer.games.size >= ending.size and offer.games[offer.games.size - ending.size..] == ending
+  }
+
+  // It has no room before that for a `game`, or for a `once` line that hasn't been played.
   claim if result is some(offer) {
     every game in menu {
       if game.kind == :repeated or offer.games.count_of(game) < menu.count_of(game) {
-        not is_likely_on_time(offer.games + [game], timing, required)
+        not is_likely_on_time(
+          offer.games[..offer.games.size - ending.size] + [game] + ending,
+          timing,
+          required,
+        )
       }
     }
   }
@@ -44,32 +59,40 @@ pub fn arrange(menu: [Game], timing: Timing, required: Required) -> Program? {
   // Each game is over by its time with the required chance, and no earlier time would do.
   claim if result is some(offer) { are_over_by(offer.games, timing, offer.over_by, required) }
 
+  // There's no program only if the finale doesn't fit alone or, with no finale, no game does.
   claim if result is none {
-    every game in menu { not is_likely_on_time([game], timing, required) }
+    if ending.is_empty() {
+      every game in menu { not is_likely_on_time([game], timing, required) }
+    } else {
+      not is_likely_on_time(ending, timing, required)
+    }
   }
 
-  var plan = Schedule(timing), over_by = List<Int>(), on_time: Chance? = none
+  finale = finale_of(menu)
+  var plan = Schedule(timing), over_by = List<Int>()
+  if not plan.chance_with(finale).is_at_least(required) { return none }
   loop {
     invariant are_over_by(plan.games, timing, over_by, required)
 
     planned = plan.games.size
     for game in menu {
       if not has_turn(game, menu, plan.games) { continue }
-      chance = plan.chance_with(game)
-      if not chance.is_at_least(required) { continue }
+      if not plan.chance_with([game] + copy finale).is_at_least(required) { continue }
       plan.add(game)
-      over_by.push(plan.over_by(required) else panic("the games fit in the time available"))
-      on_time = chance
+      over_by.push(plan.over_by(required))
     }
 
     if plan.games.size == planned { break }
   }
 
-  prove if on_time is none {
-    every game in menu { plan.games + [game] == [game] }
+  on_time = plan.chance_with(finale)
+  for game in finale {
+    plan.add(game)
+    over_by.push(plan.over_by(required))
   }
 
-  Program { games: plan.games, over_by, on_time: try on_time }
+  if plan.games.is_empty() { return none }
+  Program { games: plan.games, over_by, on_time }
 }
 
 fn has_turn(game: Game, menu: [Game], played: [Game]) -> Bool {
@@ -77,5 +100,6 @@ fn has_turn(game: Game, menu: [Game], played: [Game]) -> Bool {
     :repeated => true
     // Several lines may have the same game, and it's played once for each.
     :once => played.count(other => other == game) < menu.count(other => other == game)
+    :finale => false
   }
 }

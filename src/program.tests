@@ -32,6 +32,17 @@ test "a once game takes its turn, and then drops out" {
   expect names(arrange([special], calls(20), 10_000)) == "4"
 }
 
+test "the finale is played once and last, and the other games leave time for it" {
+  finale = Game { ..samples.game_needing(4), kind: :finale }
+  usual = samples.game_needing(1)
+  menu = if each(true, false) { [finale, usual] } else { [usual, finale] }
+  expect names(arrange(menu, calls(16), 10_000)) == "1 1 1 4"
+  expect names(arrange(menu, calls(7), 7500)) == "1 4"
+  expect names(arrange(menu, calls(7), 7501)) == "4"
+  expect names(arrange(menu, calls(3), 7500)) == "nothing"
+  expect names(arrange([finale], calls(16), 10_000)) == "4"
+}
+
 test "no games make no program" { expect arrange([], calls(5), 1) is none }
 
 // Tries all 24 orders of the four balls in every game. Returns how many of the evenings end by the

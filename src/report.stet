@@ -3,7 +3,7 @@ import unicode
 import ./chance { Chance, Percentage, rounded_ratio }
 import ./games { Prize }
 import ./odds { Odds }
-import ./program { Program, Required }
+import ./program { Program, Required, finale_of }
 import ./room { Room }
 import ./schedule { Game, Pace, Schedule, Timing }
 
@@ -85,17 +85,25 @@ pub fn program_text(
   text
 }
 
-// Shows how far each game falls short, so that the host can see what to change.
+// Shows how far the finale, or else each game, falls short, so that the host can see what to
+// change.
 pub fn no_program_text(menu: [Game], timing: Timing, required: Required, style: Style) -> Text {
+  finale = finale_of(menu)
+  (too_long, reason) = if finale.is_empty() {
+    (once_each(menu), "no game is")
+  } else {
+    (finale, "the finale isn't")
+  }
+
   nothing_yet = Schedule(timing)
   var rows: List<List<Text>> = [["Prizes", "Chance of finishing on time"]]
-  for game in once_each(menu) {
-    rows.push([game.name, style.show_short_of(nothing_yet.chance_with(game), required)])
+  for game in too_long {
+    rows.push([game.name, style.show_short_of(nothing_yet.chance_with([game]), required)])
   }
 
   // This is rounded down, since a game might fit in the next whole second.
   available = clock(timing.available - timing.available % 1000)
-  "No program: no game is {required_text(required)} sure to finish in {available}\n\n"
+  "No program: {reason} {required_text(required)} sure to finish in {available}\n\n"
     + unicode.format_table(rows, [:left, :right])
 }
 

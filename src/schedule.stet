@@ -4,7 +4,8 @@ import big { Nat }
 import parallel
 import ./chance { Chance, Percent }
 import ./odds { Odds }
-import ./on_time { ending_with, evenings, evenings_within, is_likely_on_time, is_over_by }
+import ./on_time { evenings, evenings_within, is_likely_on_time, is_over_by, pauses }
+import ./whole_calls { same_count, within_calls }
 
 pub const longest_time = 24 * 60 * 60 * 1000
 
@@ -16,8 +17,8 @@ pub type Pace = Int where 1000 <= it <= longest_time
 // midnight, and only changes how times are shown.
 pub data Timing { pace: Pace, check: Time = 0, gap: Time = 0, available: Time, start: Time? = none }
 
-// Whether a game has a turn in every round, or drops out once it's played.
-pub type Kind = repeated | once
+// Whether a game has a turn in every round, drops out once it's played, or is kept for last.
+pub type Kind = repeated | once | finale
 
 // The calls stop when the last prize is won, so `length` is that prize's odds.
 pub data Game { name: Text, prizes: Size, length: Odds, kind: Kind = :repeated }
@@ -31,16 +32,9 @@ pub type Schedule {
   within: List<Nat>,
   outcomes: Nat,
 }
-  claim @pauses >= 0 and @within.size == @timing.available / @timing.pace + 1
-  claim @outcomes.value() == evenings(@games)
-  claim every time in 0..=@timing.available {
-    evenings_within(@games, @timing, time) == look_up(@within, @timing.pace, time - @pauses)
-  }
-
-// The entry for as many whole calls as fit in the time.
-spec fn look_up(within: [Nat], pace: Pace, time: Int) -> Int {
-  if time >= 0 and time / pace < within.size { within[time / pace].value() } else { 0 }
-}
+  claim @pauses == pauses(@games, @timing) and @outcomes.value() == evenings(@games)
+  claim @within.size == @timing.available / @timing.pace + 1
+  claim every calls, count in @within { count.value() == within_calls(@games, calls) }
 
 pub fn Schedule.new(timing: Timing) -> Schedule {
   one = Nat.from_u64(1)
@@ -48,87 +42,70 @@ pub fn Schedule.new(timing: Timing) -> Schedule {
   Schedule { timing, games: [], pauses: 0, within, outcomes: one }
 }
 
-// The chance of ending on time if `game` is played after the others.
-pub fn Schedule.chance_with(self, game: Game) -> Chance {
-  claim result.part.value() == evenings_within(@games + [game], @timing, @timing.available)
-  claim result.whole.value() == evenings(@games + [game])
+// The chance of ending on time if the `next` games are played after the others. Each of those
+// multiplies the work by the number of balls, so it's meant for just a game and a finale.
+pub fn Schedule.chance_with(self, next: [Game]) -> Chance {
+  claim result.part.value() == evenings_within(@games + next, @timing, @timing.available)
+  claim result.whole.value() == evenings(@games + next)
 
-  proof one_more_game(self, game, game.length.first.size, @timing.available)
-  for_calls = @timing.available - @pauses_with(game)
-  part = if for_calls < 0 { Nat.zero() } else { @within_with(game, for_calls / @timing.pace) }
-  Chance { part, whole: @outcomes.mul(game.length.outcomes) }
+  proof same_count(@games + next, @timing, @timing.available)
+  for_calls = @timing.available - @pauses_with(next)
+  part = if for_calls < 0 { Nat.zero() } else { @within_with(next, for_calls / @timing.pace) }
+  Chance { part, whole: @outcomes_with(next) }
 }
 
 pub fn Schedule.add(edit self, game: Game) {
   claim @games == old @games + [game] and @timing == old @timing
 
-  within = parallel.filled_by(@within.size, calls => @within_with(game, calls))
-  pauses = @pauses_with(game)
-  prove every time in 0..=@timing.available {
-    evenings_within(@games + [game], @timing, time) == look_up(within, @timing.pace, time - pauses)
-  } by {
-    one_more_game(self, game, game.length.first.size, time)
-  }
-
-  @pauses = pauses
+  next = [game]
+  within = parallel.filled_by(@within.size, calls => @within_with(next, calls))
+  @pauses = @pauses_with(next)
   @within = within
   @outcomes = @outcomes.mul(game.length.outcomes)
   @games.push(game)
 }
 
-fn Schedule.pauses_with(self, game: Game) -> Int {
-  gap = if @games.is_empty() { 0 } else { @timing.gap }
-  @pauses + gap + game.prizes * @timing.check
+fn Schedule.pauses_with(self, next: [Game]) -> Int {
+  gaps = if @games.is_empty() { max(next.size - 1, 0) } else { next.size }
+  @pauses + gaps * @timing.gap + next.sum(game => game.prizes) * @timing.check
 }
 
-fn Schedule.within_with(self, game: Game, calls: Size) -> Nat {
-  require calls < @within.size
-  claim result.value() == convolved(game.length.first, @within, calls, game.length.first.size)
+fn Schedule.outcomes_with(self, next: [Game]) -> Nat {
+  var outcomes = @outcomes
+  for game in next { outcomes = outcomes.mul(game.length.outcomes) }
+  outcomes
+}
 
+fn Schedule.within_with(self, next: [Game], calls: Size) -> Nat {
+  require calls < @within.size
+  claim result.value() == within_calls(@games + next, calls)
+
+  last = next.last() else return @within[calls]
+  earlier = next[..next.size - 1]
   var total = Nat.zero()
-  for length, ways in game.length.first {
-    if length <= calls { total = total.add(ways.mul(@within[calls - length])) }
+  for length, ways in last.length.first {
+    if length > calls { continue }
+
+    // Both branches give the same answer, but the first saves a copy in the hottest loop.
+    total = total.add(
+      if earlier.is_empty() {
+        ways.mul(@within[calls - length])
+      } else {
+        ways.mul(@within_with(earlier, calls - length))
+      }
+    )
   }
 
   total
 }
 
-// The sum in `within_with`, for the lengths below `limit`.
-spec fn convolved(first: [Nat], within: [Nat], calls: Int, limit: Int) -> Int {
-  decreases limit
-
-  if not 0 < limit <= first.size { return 0 }
-  length = limit - 1
-  earlier = if 0 <= calls - length < within.size { within[calls - length].value() } else { 0 }
-  first[length].value() * earlier + convolved(first, within, calls, length)
-}
-
-// Counting in whole calls gives the same answer as counting in milliseconds.
-proof fn one_more_game(plan: Schedule, game: Game, limit: Int, time: Int) {
-  require 0 <= limit <= game.length.first.size, 0 <= time <= plan.timing.available
-
-  spec gap = if plan.games.is_empty() { 0 } else { plan.timing.gap }
-  spec for_calls = time - plan.pauses - gap - game.prizes * plan.timing.check
-  spec calls = for_calls / plan.timing.pace
-  claim ending_with(plan.games, game, limit, plan.timing, time)
-    == if for_calls < 0 { 0 } else { convolved(game.length.first, plan.within, calls, limit) }
-
-  decreases limit
-
-  if limit > 0 {
-    one_more_game(plan, game, limit - 1, time)
-    spec left = for_calls - (limit - 1) * plan.timing.pace
-    prove if left >= 0 { left / plan.timing.pace == calls - (limit - 1) }
-  }
-}
-
 // The earliest time from the start by which the games are over with the required chance.
-pub fn Schedule.over_by(self, required: Percent) -> Int? {
+pub fn Schedule.over_by(self, required: Percent) -> Int {
   claim if required > 0 and is_likely_on_time(@games, @timing, required) {
-    result is some(time) and is_over_by(@games, @timing, time, required)
+    is_over_by(@games, @timing, result, required)
   }
 
-  calls =
-    try @within.find_where(part => Chance { part, whole: copy @outcomes }.is_at_least(required))
+  calls = @within.find_where(part => Chance { part, whole: copy @outcomes }.is_at_least(required))
+    else panic("the games fit in the time available")
   calls * @timing.pace + @pauses
 }

@@ -7,6 +7,7 @@ pub table Keyword | has_rows: Bool {
   pattern         | true
   game            | false
   once            | false
+  finale          | false
   pace            | false
   check           | false
   gap             | false
