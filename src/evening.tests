@@ -19,6 +19,7 @@ const every_kind_of_line = """
   pace 9s
   check 1m
   gap 2m
+  interval 1m
   time 9m
   chance 90.5%
   start 23:55
@@ -67,6 +68,7 @@ fn random_evening(edit rng: random.Rng) -> Evening {
     pace: 10 + rng.below(3),
     check: rng.below(4),
     gap: rng.below(6),
+    interval: if rng.below(3) == 0 { none } else { rng.below(12) },
     available: 20 + rng.below(70),
     required: min(1 + rng.below(120), 100),
     start: [none, none, some(60 * rng.below(24 * 60)), some(24 * 60 * 60 - 60)][rng.below(4)],
@@ -144,13 +146,31 @@ test "each line counts by itself, whatever other lines have the same prizes" {
   })
 }
 
+// Random evenings seldom have more than three games.
+test "an interval of any length replaces one gap, with a finale or without" {
+  expect_as_played(Evening {
+    cards: [[1, 2, 3, 4], [2, 5, 1, 0]],
+    lines: [
+      Line { keyword: each(:game, :finale), prizes: [:line, :house] },
+      Line { keyword: :once, prizes: [:house] },
+      Line { prizes: [:first] },
+    ],
+    pace: 10,
+    check: 3,
+    gap: each(0, 20, 500),
+    interval: each(0, 20, 45),
+    available: each(90, 125, 190),
+    required: 75,
+  })
+}
+
 // The lines of a good file that has every keyword, though it may leave out `pattern`.
 fn random_file(edit rng: random.Rng, has_pattern: Bool) -> List<Text> {
   rows = 1 + rng.below(3)
   columns = 2 + rng.below(4)
   var lines: List<Text> = [
-    "balls 15", "pace 9s", "check 1m", "gap 2m", "time 9m", "chance 90%", "start 19:30",
-    "game house", "once line", "finale house",
+    "balls 15", "pace 9s", "check 1m", "gap 2m", "interval 3m", "time 9m", "chance 90%",
+    "start 19:30", "game house", "once line", "finale house",
   ]
   if has_pattern {
     lines.append(["pattern all"] + List.filled(rows, "x ".repeat(columns)))

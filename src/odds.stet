@@ -177,8 +177,16 @@ pub fn Odds.latest_call(self) -> Size {
   @first.find_last_where(ways => not ways.is_zero()) else panic("some call wins")
 }
 
-// The average number of calls, in tenths.
-pub fn Odds.average_tenths(self) -> Int {
-  calls = List.filled_by(@first.size, call => @first[call].mul(Nat.from_u64(u64(call))))
-  rounded_ratio(total(calls), @outcomes, 10)
+pub spec fn calls_in_all(odds: Odds) -> Int {
+  range_list(0, odds.first.size).sum(call => odds.first[call].value() * call)
 }
+
+// The calls that all of the equally likely games take between them.
+pub fn Odds.total_calls(self) -> Nat {
+  claim result.value() == calls_in_all(self)
+
+  total(List.filled_by(@first.size, call => @first[call].mul(Nat.from_u64(u64(call)))))
+}
+
+// The average number of calls, in tenths.
+pub fn Odds.average_tenths(self) -> Int { rounded_ratio(@total_calls(), @outcomes, 10) }

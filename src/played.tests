@@ -27,6 +27,7 @@ pub data Evening {
   available: Int,
   required: Int,
   start: Int? = none,
+  interval: Int? = none,
 }
 
 fn title(game: [Pattern]) -> Text { game.map(prize => prize.title).join(", ") }
@@ -44,6 +45,7 @@ pub fn Evening.file(self) -> Text {
     text.add("card\n{squares[0]} {squares[1]}\n{squares[2]} {squares[3]}\n")
   }
 
+  if @interval is some(interval) { text.add("interval {interval}s\n") }
   if @start is some(start) { text.add("start {time_of_day(start)}\n") }
   text
 }
@@ -98,19 +100,39 @@ pub fn Evening.refusal(self) -> (Int, Text)? {
   none
 }
 
-// Counts the evenings by when they end. A game goes on until all of its prizes have been won.
-fn Evening.endings(self, games: [List<Pattern>]) -> Map<Int, Int> {
-  var endings = Map.of_pairs([(-@gap, 1)])
-  for game in games {
-    var lengths = List.filled(orders.size, 0), next = Map<Int, Int>()
-    for prize in game {
-      for order, win in @wins(prize) { lengths[order] = max(lengths[order], win.call) }
-    }
+// How long the game takes in each order of the balls. It goes on until all of its prizes are won.
+fn Evening.lengths(self, game: [Pattern]) -> List<Int> {
+  var calls = List.filled(orders.size, 0)
+  for prize in game {
+    for order, win in @wins(prize) { calls[order] = max(calls[order], win.call) }
+  }
 
+  calls.map(count => count * @pace + game.size * @check)
+}
+
+// The number of games before the interval, or none if they don't have one.
+fn Evening.first_half(self, games: [List<Pattern>]) -> Int? {
+  if @interval is none or games.size < 2 { return none }
+
+  // These are averages, times the number of orders.
+  lengths = games.map(game => @lengths(game).sum())
+  gap = @gap * orders.size
+  List.filled_by(games.size - 1, at => at + 1).min_by(place => {
+    first = lengths[..place].sum() + (place - 1) * gap
+    second = lengths[place..].sum() + (games.size - place - 1) * gap
+    ((first - second).abs(), -place)
+  })
+}
+
+// Counts the evenings by when they end.
+fn Evening.endings(self, games: [List<Pattern>], first_half: Int?) -> Map<Int, Int> {
+  var endings = Map.of_pairs([(-@gap, 1)])
+  for at, game in games {
+    pause = if first_half == at and @interval is some(interval) { interval } else { @gap }
+    lengths = @lengths(game)
+    var next = Map<Int, Int>()
     for ending, evenings in endings {
-      for calls in lengths {
-        next.get_or_insert(ending + @gap + calls * @pace + game.size * @check, 0) += evenings
-      }
+      for length in lengths { next.get_or_insert(ending + pause + length, 0) += evenings }
     }
 
     endings = next
@@ -124,16 +146,20 @@ fn ended_by(endings: Map<Int, Int>, time: Int) -> Int {
 }
 
 // The earliest that the games are over with the required chance, if that's on time.
-fn Evening.over_by(self, games: [List<Pattern>]) -> Int? {
-  endings = @endings(games)
+fn Evening.over_by(self, games: [List<Pattern>], first_half: Int?) -> Int? {
+  endings = @endings(games, first_half)
   endings.keys().sorted().first_where(time => {
     time <= @available
       and i128(ended_by(endings, time)) * 100 >= i128(endings.values().sum()) * @required
   })
 }
 
+fn Evening.fits(self, games: [List<Pattern>]) -> Bool {
+  @over_by(games, @first_half(games)) is not none
+}
+
 fn Evening.on_time(self, games: [List<Pattern>]) -> Text {
-  endings = @endings(games)
+  endings = @endings(games, @first_half(games))
   fraction(ended_by(endings, @available), endings.values().sum())
 }
 
@@ -142,13 +168,13 @@ fn Evening.finale(self) -> List<List<Pattern>> {
 }
 
 pub fn Evening.program(self) -> List<List<Pattern>> {
-  if not @finale().is_empty() and @over_by(@finale()) is none { return [] }
+  if not @finale().is_empty() and not @fits(@finale()) { return [] }
   var program = List<List<Pattern>>(), skipped = 0
   var queue = @lines.filter(line => line.keyword != :finale)
   while skipped < queue.size {
     line = queue.remove(0)
     skipped += 1
-    if @over_by(program + [line.prizes] + @finale()) is not none {
+    if @fits(program + [line.prizes] + @finale()) {
       program.push(line.prizes)
       skipped = 0
       if line.keyword == :once { continue }
@@ -232,9 +258,13 @@ fn Evening.program_lines(self) -> List<Text> {
     "Chance of finishing on time: {@on_time(program)}",
     "Game Prizes Over by ({@required}% sure)",
   ]
+  first_half = @first_half(program)
   for at, game in program {
-    time = @over_by(program[..at + 1]) else panic("the game was added because it fits")
+    time = @over_by(program[..at + 1], first_half) else panic("the game was added because it fits")
     lines.push("{at + 1} {title(game)} {@shown(time)}")
+    if first_half == at + 1 and @interval is some(interval) {
+      lines.push("Interval {@shown(time + interval)}")
+    }
   }
 
   left_out = named.filter(game => not program.has(game)).map(game => title(game))

@@ -1,17 +1,30 @@
 // Arranges the evening's games.
 import ./chance { Chance, Percent }
-import ./on_time { evenings, evenings_within, is_likely_on_time, is_over_by }
+import ./halves { is_most_even }
+import ./on_time { are_too_long, evenings, evenings_within, is_likely_on_time, is_over_by }
 import ./schedule { Game, Schedule, Timing }
 
 // Any number of games would meet a chance of zero.
 pub type Required = Percent where it > 0
 
-// `over_by[n]` is the time by which `games[n]` has ended, with the required chance.
-pub data Program { games: List<Game>, over_by: List<Int>, on_time: Chance }
+// It comes after this many games.
+pub data Interval { after: Size, over_by: Int }
 
-spec fn are_over_by(games: [Game], timing: Timing, times: [Int], required: Int) -> Bool {
-  times.size == games.size
-    and every at in 0..games.size { is_over_by(games[..at + 1], timing, times[at], required) }
+// `over_by[n]` is the time by which `games[n]` has ended, with the required chance.
+pub data Program { games: List<Game>, over_by: List<Int>, interval: Interval?, on_time: Chance }
+
+spec fn first_half_of(offer: Program) -> Int { offer.interval?.after else 0 }
+
+spec fn are_over_by(
+  games: [Game],
+  timing: Timing,
+  first_half: Int,
+  times: [Int],
+  required: Int,
+) -> Bool {
+  times.size == games.size and every at in 0..games.size {
+    is_over_by(games[..at + 1], timing, first_half, times[at], required)
+  }
 }
 
 spec fn are_from(menu: [Game], games: [Game]) -> Bool {
@@ -30,8 +43,9 @@ pub fn arrange(menu: [Game], timing: Timing, required: Required) -> Program? {
 
   // A program meets the required chance, and the chance that comes with it is the true one.
   claim if result is some(offer) {
-    is_likely_on_time(offer.games, timing, required)
-      and offer.on_time.part.value() == evenings_within(offer.games, timing, timing.available)
+    is_likely_on_time(offer.games, timing, first_half_of(offer), required)
+      and offer.on_time.part.value()
+        == evenings_within(offer.games, timing, first_half_of(offer), timing.available)
       and offer.on_time.whole.value() == evenings(offer.games)
   }
 
@@ -47,7 +61,7 @@ pub fn arrange(menu: [Game], timing: Timing, required: Required) -> Program? {
   claim if result is some(offer) {
     every game in menu {
       if game.kind == :repeated or offer.games.count_of(game) < menu.count_of(game) {
-        not is_likely_on_time(
+        are_too_long(
           offer.games[..offer.games.size - ending.size] + [game] + ending,
           timing,
           required,
@@ -57,14 +71,29 @@ pub fn arrange(menu: [Game], timing: Timing, required: Required) -> Program? {
   }
 
   // Each game is over by its time with the required chance, and no earlier time would do.
-  claim if result is some(offer) { are_over_by(offer.games, timing, offer.over_by, required) }
+  claim if result is some(offer) {
+    are_over_by(offer.games, timing, first_half_of(offer), offer.over_by, required)
+      and every time in offer.over_by { time <= timing.available }
+  }
+
+  // It has the host's interval unless there's only one game, and that's between the most even
+  // halves.
+  claim if result is some(offer) {
+    if timing.interval is some(length) and offer.games.size >= 2 {
+      offer.interval is some(interval)
+        and is_most_even(offer.games, timing, interval.after)
+        and interval.over_by == offer.over_by[interval.after - 1] + length
+    } else {
+      offer.interval is none
+    }
+  }
 
   // There's no program only if the finale doesn't fit alone or, with no finale, no game does.
   claim if result is none {
     if ending.is_empty() {
-      every game in menu { not is_likely_on_time([game], timing, required) }
+      every game in menu { are_too_long([game], timing, required) }
     } else {
-      not is_likely_on_time(ending, timing, required)
+      are_too_long(ending, timing, required)
     }
   }
 
@@ -72,7 +101,7 @@ pub fn arrange(menu: [Game], timing: Timing, required: Required) -> Program? {
   var plan = Schedule(timing), over_by = List<Int>()
   if not plan.chance_with(finale).is_at_least(required) { return none }
   loop {
-    invariant are_over_by(plan.games, timing, over_by, required)
+    invariant are_over_by(plan.games, timing, 0, over_by, required)
 
     planned = plan.games.size
     for game in menu {
@@ -92,7 +121,17 @@ pub fn arrange(menu: [Game], timing: Timing, required: Required) -> Program? {
   }
 
   if plan.games.is_empty() { return none }
-  Program { games: plan.games, over_by, on_time }
+  interval = place_interval(plan, edit over_by)
+  Program { games: plan.games, over_by, interval, on_time }
+}
+
+// Also moves the times of the games that follow it.
+fn place_interval(plan: Schedule, edit over_by: List<Int>) -> Interval? {
+  length = try plan.timing.interval
+  if plan.games.size < 2 { return none }
+  after = halves.first_half(plan)
+  for at in after..over_by.size { over_by[at] += plan.timing.interval_delay() }
+  Interval { after, over_by: over_by[after - 1] + length }
 }
 
 fn has_turn(game: Game, menu: [Game], played: [Game]) -> Bool {

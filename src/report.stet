@@ -70,6 +70,9 @@ pub fn program_text(
   var rows: List<List<Text>> = [["Game", "Prizes", "Over by ({required_text(required)} sure)"]]
   for at, game in program.games {
     rows.push(["{at + 1}", game.name, over_by_text(program.over_by[at], timing)])
+    if program.interval is some(interval) and interval.after == at + 1 {
+      rows.push(["", "Interval", over_by_text(interval.over_by, timing)])
+    }
   }
 
   var text = "Program: {program.games.size.with_noun("game", "games")} in {clock(timing.available)}"

@@ -4,8 +4,8 @@ import big { Nat }
 import parallel
 import ./chance { Chance, Percent }
 import ./odds { Odds }
-import ./on_time { evenings, evenings_within, is_likely_on_time, is_over_by, pauses }
-import ./whole_calls { same_count, within_calls }
+import ./on_time { evenings, evenings_within, is_over_by, pauses }
+import ./whole_calls { within_calls }
 
 pub const longest_time = 24 * 60 * 60 * 1000
 
@@ -13,9 +13,19 @@ pub const longest_time = 24 * 60 * 60 * 1000
 pub type Time = Int where 0 <= it <= longest_time
 pub type Pace = Int where 1000 <= it <= longest_time
 
-// `check` is spent on each prize, and `gap` between one game and the next. `start` is counted from
-// midnight, and only changes how times are shown.
-pub data Timing { pace: Pace, check: Time = 0, gap: Time = 0, available: Time, start: Time? = none }
+// `check` is spent on each prize, and `gap` between one game and the next, except that `interval`
+// replaces one gap. `start` is counted from midnight, and only changes how times are shown.
+pub data Timing {
+  pace: Pace,
+  check: Time = 0,
+  gap: Time = 0,
+  interval: Time? = none,
+  available: Time,
+  start: Time? = none,
+}
+
+// How much later the interval makes the games that follow it. It's negative if a gap is longer.
+pub fn Timing.interval_delay(self) -> Int { (@interval else @gap) - @gap }
 
 // Whether a game has a turn in every round, drops out once it's played, or is kept for last.
 pub type Kind = repeated | once | finale
@@ -24,15 +34,15 @@ pub type Kind = repeated | once | finale
 pub data Game { name: Text, prizes: Size, length: Odds, kind: Kind = :repeated }
 
 // Of `outcomes` equally likely evenings, `within[n]` need at most n calls for all of the games.
-// `pauses` is the time that's spent on anything but calls.
+// `pauses` is the time for the checks and the gaps, as if there were no interval.
 pub type Schedule {
   pub readonly timing: Timing,
   pub readonly games: List<Game>,
   pauses: Int,
   within: List<Nat>,
-  outcomes: Nat,
+  pub readonly outcomes: Nat,
 }
-  claim @pauses == pauses(@games, @timing) and @outcomes.value() == evenings(@games)
+  claim @pauses == pauses(@games, @timing, 0) and @outcomes.value() == evenings(@games)
   claim @within.size == @timing.available / @timing.pace + 1
   claim every calls, count in @within { count.value() == within_calls(@games, calls) }
 
@@ -45,11 +55,15 @@ pub fn Schedule.new(timing: Timing) -> Schedule {
 // The chance of ending on time if the `next` games are played after the others. Each of those
 // multiplies the work by the number of balls, so it's meant for just a game and a finale.
 pub fn Schedule.chance_with(self, next: [Game]) -> Chance {
-  claim result.part.value() == evenings_within(@games + next, @timing, @timing.available)
+  // It's the same between whichever two games the interval goes.
+  claim every first_half in 1..max(@games.size + next.size, 2) {
+    result.part.value() == evenings_within(@games + next, @timing, first_half, @timing.available)
+  }
+
   claim result.whole.value() == evenings(@games + next)
 
-  proof same_count(@games + next, @timing, @timing.available)
-  for_calls = @timing.available - @pauses_with(next)
+  delay = if @games.size + next.size >= 2 { @timing.interval_delay() } else { 0 }
+  for_calls = @timing.available - @pauses_with(next) - delay
   part = if for_calls < 0 { Nat.zero() } else { @within_with(next, for_calls / @timing.pace) }
   Chance { part, whole: @outcomes_with(next) }
 }
@@ -99,11 +113,10 @@ fn Schedule.within_with(self, next: [Game], calls: Size) -> Nat {
   total
 }
 
-// The earliest time from the start by which the games are over with the required chance.
+// The earliest time from the start by which the games are over with the required chance, as if
+// there were no interval.
 pub fn Schedule.over_by(self, required: Percent) -> Int {
-  claim if required > 0 and is_likely_on_time(@games, @timing, required) {
-    is_over_by(@games, @timing, result, required)
-  }
+  claim if required > 0 { is_over_by(@games, @timing, 0, result, required) }
 
   calls = @within.find_where(part => Chance { part, whole: copy @outcomes }.is_at_least(required))
     else panic("the games fit in the time available")

@@ -11,6 +11,7 @@ pub table Keyword | has_rows: Bool {
   pace            | false
   check           | false
   gap             | false
+  interval        | false
   time            | false
   chance          | false
   start           | false

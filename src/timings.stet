@@ -11,6 +11,7 @@ pub fn read_timing(file: [Section]) -> Timing {
     pace: Pace.of(read_time(pace)) else fail pace.mistake("pace has to be at least 1s"),
     check: read_pause(file, :check),
     gap: read_pause(file, :gap),
+    interval: sections.setting(file, :interval).map(section => read_time(section)),
     available: read_time(needed(file, :time, "1h30m")),
     start: sections.setting(file, :start).map(section => read_start(section)),
   }

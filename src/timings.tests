@@ -22,6 +22,18 @@ test "a time that can't be right is refused" {
   }
 }
 
+test "an interval is a time, and one of 0s is still an interval" {
+  expect timing("pace 9s\ntime 1h\ninterval 15m").interval == some(900_000)
+  expect timing("pace 9s\ntime 1h\ninterval 0s").interval == some(0)
+  expect timing(
+    "pace 9s\ntime 1h\ninterval {each("", "15", "0:15", "-1m", "24h1s")}"
+  ) fails Mistake { line: some(3), .. }
+  expect timing("interval 5m\npace 9s\ntime 1h\ninterval 5m") fails Mistake {
+    line: some(4),
+    message: "interval is given twice",
+  }
+}
+
 test "a start is any time of day, with two digits on each side" {
   for minutes in 0..24 * 60 {
     written = "{(minutes / 60).zero_pad(2)}:{(minutes % 60).zero_pad(2)}"

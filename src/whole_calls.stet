@@ -22,19 +22,26 @@ pub spec fn convolved(earlier: [Game], last: Game, limit: Int, calls: Int) -> In
     + convolved(earlier, last, length, calls)
 }
 
-spec fn calls_within(games: [Game], timing: Timing, time: Int) -> Int {
-  for_calls = time - pauses(games, timing)
+spec fn calls_within(games: [Game], timing: Timing, first_half: Int, time: Int) -> Int {
+  for_calls = time - pauses(games, timing, first_half)
   if for_calls < 0 { -1 } else { for_calls / timing.pace }
 }
 
 // Counting in whole calls gives the same answer as counting in milliseconds.
-pub proof fn same_count(games: [Game], timing: Timing, time: Int) {
-  claim evenings_within(games, timing, time)
-    == within_calls(games, calls_within(games, timing, time))
+pub proof fn same_count(games: [Game], timing: Timing, first_half: Int, time: Int) {
+  claim evenings_within(games, timing, first_half, time)
+    == within_calls(games, calls_within(games, timing, first_half, time))
   decreases (games.size, 0)
 
   if games.last() is some(last) {
-    same_count_ending_with(games[..games.size - 1], last, last.length.first.size, timing, time)
+    same_count_ending_with(
+      games[..games.size - 1],
+      last,
+      last.length.first.size,
+      timing,
+      first_half,
+      time,
+    )
   }
 }
 
@@ -43,16 +50,22 @@ proof fn same_count_ending_with(
   last: Game,
   limit: Int,
   timing: Timing,
+  first_half: Int,
   time: Int,
 ) {
   require 0 <= limit <= last.length.first.size
-  claim ending_with(earlier, last, limit, timing, time)
-    == convolved(earlier, last, limit, calls_within(earlier + [last], timing, time))
+  claim ending_with(earlier, last, limit, timing, first_half, time)
+    == convolved(earlier, last, limit, calls_within(earlier + [last], timing, first_half, time))
 
   decreases (earlier.size, limit + 1)
 
   if limit > 0 {
-    same_count(earlier, timing, on_time.time_left(earlier, last, limit - 1, timing, time))
-    same_count_ending_with(earlier, last, limit - 1, timing, time)
+    same_count(
+      earlier,
+      timing,
+      first_half,
+      on_time.time_left(earlier, last, limit - 1, timing, first_half, time),
+    )
+    same_count_ending_with(earlier, last, limit - 1, timing, first_half, time)
   }
 }
