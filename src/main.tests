@@ -250,6 +250,21 @@ fn refusal(message: Str) -> CommandResult {
   CommandResult { exit_code: 2, stderr: "bingo: {message}\n" }
 }
 
+const three_tickets = """
+  card
+     4 10 27 57 67
+     5 11 33 42 69
+     8 12 59 74 88
+  card
+    23 32 49 66 84
+     6 12 26 69 71
+     7 29 36 57 79
+  card
+     6 11 50 60 70
+    14 35 45 57 89
+     7 19 25 63 79
+  """
+
 // The game goes on line 6.
 fn on_three_tickets(game: Str) -> Text {
   """
@@ -259,18 +274,7 @@ fn on_three_tickets(game: Str) -> Text {
     time 3600s
     chance 95%
     game {game}
-    card
-       4 10 27 57 67
-       5 11 33 42 69
-       8 12 59 74 88
-    card
-      23 32 49 66 84
-       6 12 26 69 71
-       7 29 36 57 79
-    card
-       6 11 50 60 70
-      14 35 45 57 89
-       7 19 25 63 79
+    {three_tickets}
     """
 }
 
@@ -491,5 +495,241 @@ test "a second finale is refused" with scenarios {
   with_tool(() => {
     expect run_command("", input: one_card + "finale house\nfinale line\ntime 60s\nchance 95%")
       == refusal("line 8: finale is given twice")
+  })
+}
+
+test "an evening with a start, a special, an interval and a finale" with scenarios {
+  input = """
+    balls 90
+    pace 12s
+    check 45s
+    gap 120s
+    time 7200s
+    chance 95%
+    start 19:30
+    interval 900s
+    game corners
+    game line
+    once letter T
+    finale line, two-lines, house
+    pattern letter T
+    x x x x x
+    . . x . .
+    . . x . .
+    {three_tickets}
+    """
+  expected = """
+    Room: 3 cards, 90 balls
+
+    Prize: corners (all four corners)
+    First won between calls 4 and 89, after 61.3 on average.
+    Chance that it's shared: 13.33%
+
+    Prize: line (any one row)
+    First won between calls 5 and 86, after 53.9 on average.
+    Chance that it's shared: 3.80%
+
+    Prize: letter T (as drawn)
+    First won between calls 7 and 88, after 70.9 on average.
+    Chance that it's shared: 0%
+
+    Prize: two-lines (any two rows)
+    First won between calls 10 and 88, after 70.8 on average.
+    Chance that it's shared: 6.19%
+
+    Prize: house (every number)
+    First won between calls 15 and 90, after 81.3 on average.
+    Chance that it's shared: 12.02%
+
+    Program: 6 games in 2:00:00 from 19:30
+    Chance of finishing on time: 99.81%
+
+    Game  Prizes                  Over by (95% sure)
+       1  corners                              19:48
+       2  line                                 20:03
+       3  letter T                             20:21
+          Interval                             20:36
+       4  corners                              20:50
+       5  line                                 21:04
+       6  line, two-lines, house               21:25
+
+    """
+  with_tool(() => {
+    expect run_command("--brief", input: input) == CommandResult { stdout: expected }
+  })
+}
+
+test "the finale's prize is reported where it's listed, and the chance includes the interval"
+    with scenarios {
+  input = """
+    balls 4
+    pace 10s
+    check 5s
+    gap 10s
+    time 150s
+    chance 50%
+    interval 30s
+    finale house
+    game one
+    pattern one
+    x .
+    card P0
+    1 2
+    """
+  expected = """
+    Room: 1 card, 4 balls
+
+    Prize: house (every number)
+    First won between calls 2 and 4, after 3.3 on average.
+    Chance that it's shared: 0
+
+    Prize: one (as drawn)
+    First won between calls 1 and 4, after 2.5 on average.
+    Chance that it's shared: 0
+
+    Program: 3 games in 0:02:30
+    Chance of finishing on time: 71/96
+
+    Game  Prizes    Over by (50% sure)
+       1  one                  0:00:25
+       2  one                  0:01:10
+          Interval             0:01:40
+       3  house                0:02:15
+
+    """
+  with_tool(() => {
+    expect run_command("--brief --exact", input: input) == CommandResult { stdout: expected }
+  })
+}
+
+test "three once lines, a tie for the interval and an evening that passes midnight" with scenarios {
+  input = """
+    balls 4
+    pace 10s
+    check 0s
+    gap 20s
+    time 600s
+    chance 100%
+    start 23:58
+    interval 60s
+    once house
+    once house
+    once house
+    card P0
+    1 2
+    """
+  expected = """
+    Room: 1 card, 4 balls
+
+    Prize: house (every number)
+    First won between calls 2 and 4, after 3.3 on average.
+    Chance that it's shared: 0%
+
+    Program: 3 games in 0:10:00 from 23:58
+    Chance of finishing on time: 100%
+
+    Game  Prizes    Over by (100% sure)
+       1  house                   23:59
+       2  house                   00:00
+          Interval                00:01
+       3  house                   00:02
+
+    """
+  with_tool(() => {
+    expect run_command("--brief", input: input) == CommandResult { stdout: expected }
+  })
+}
+
+test "the interval divides the time, and not the number of games" with scenarios {
+  input = """
+    balls 90
+    pace 12s
+    check 120s
+    gap 60s
+    time 7200s
+    chance 95%
+    interval 600s
+    once corners, line, two-lines, house
+    once house
+    game line
+    {three_tickets}
+    """
+  expected = """
+    Room: 3 cards, 90 balls
+
+    Prize: corners (all four corners)
+    First won between calls 4 and 89, after 61.3 on average.
+    Chance that it's shared: 13.33%
+
+    Prize: line (any one row)
+    First won between calls 5 and 86, after 53.9 on average.
+    Chance that it's shared: 3.80%
+
+    Prize: two-lines (any two rows)
+    First won between calls 10 and 88, after 70.8 on average.
+    Chance that it's shared: 6.19%
+
+    Prize: house (every number)
+    First won between calls 15 and 90, after 81.3 on average.
+    Chance that it's shared: 12.02%
+
+    Program: 6 games in 2:00:00
+    Chance of finishing on time: 99.82%
+
+    Game  Prizes                           Over by (95% sure)
+       1  corners, line, two-lines, house             0:25:36
+       2  house                                       0:45:36
+          Interval                                    0:55:36
+       3  line                                        1:10:24
+       4  line                                        1:25:36
+       5  line                                        1:40:24
+       6  line                                        1:55:12
+
+    """
+  with_tool(() => {
+    expect run_command("--brief", input: input) == CommandResult { stdout: expected }
+  })
+}
+
+test "a program of one game has no interval, and the finale's prizes are never left out"
+    with scenarios {
+  input = """
+    balls 4
+    pace 10s
+    check 0s
+    gap 0s
+    time 100s
+    chance 100%
+    interval 60s
+    game one
+    once house
+    finale house
+    pattern one
+    x .
+    card P0
+    1 2
+    """
+  expected = """
+    Room: 1 card, 4 balls
+
+    Prize: one (as drawn)
+    First won between calls 1 and 4, after 2.5 on average.
+    Chance that it's shared: 0%
+
+    Prize: house (every number)
+    First won between calls 2 and 4, after 3.3 on average.
+    Chance that it's shared: 0%
+
+    Program: 1 game in 0:01:40
+    Chance of finishing on time: 100%
+
+    Game  Prizes  Over by (100% sure)
+       1  house               0:00:40
+
+    No time for: one
+
+    """
+  with_tool(() => {
+    expect run_command("--brief", input: input) == CommandResult { stdout: expected }
   })
 }
