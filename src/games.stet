@@ -72,8 +72,8 @@ pub fn read(file: [Section], room: Room) -> List<Game> {
   }
 
   patterns = read_patterns(file, room.grid)
-  games =
-    file.filter_map(section => read_game(section, try kind_of(section.keyword), patterns, room))
+  lines = file.filter_map(section => (section, try kind_of(section.keyword)))
+  games = lines.map(((section, kind)) => read_game(section, kind, patterns, room))
   _ = sections.setting(file, :finale)  // This refuses a second one.
   if games.is_empty() {
     fail Mistake { line: none, message: "there are no games, such as \"game line\"" }

@@ -1,8 +1,8 @@
 // Chooses where the interval goes.
 import big { Integer, Nat }
 import ./chance { divide_exactly }
-import ./on_time { evenings, pauses }
 import ./odds { calls_in_all }
+import ./on_time { evenings, pauses }
 import ./schedule { Game, Schedule, Timing }
 
 // The average length of a half, times `scale`. It's exact if each game's outcomes divide `scale`.
@@ -19,13 +19,17 @@ spec fn unevenness(games: [Game], timing: Timing, first_half: Int) -> Int {
   max(first - second, second - first)
 }
 
-// No other place makes the halves more nearly equal, and no later place does as well.
+// `place` makes the halves more nearly equal than `other` does, or ties with it and is no earlier.
+spec fn is_better(games: [Game], timing: Timing, place: Int, other: Int) -> Bool {
+  require 0 < place < games.size, 0 < other < games.size
+
+  unevenness(games, timing, place) < unevenness(games, timing, other)
+    or (unevenness(games, timing, place) == unevenness(games, timing, other) and place >= other)
+}
+
 pub spec fn is_most_even(games: [Game], timing: Timing, first_half: Int) -> Bool {
-  0 < first_half < games.size and every other in 1..games.size {
-    unevenness(games, timing, first_half) < unevenness(games, timing, other)
-      or (unevenness(games, timing, first_half) == unevenness(games, timing, other)
-        and other <= first_half)
-  }
+  0 < first_half < games.size
+    and every other in 1..games.size { is_better(games, timing, first_half, other) }
 }
 
 // Returns the number of games that come before the interval.
@@ -33,15 +37,29 @@ pub fn first_half(plan: Schedule) -> Size {
   require plan.games.size >= 2
   claim is_most_even(plan.games, plan.timing, result)
 
+  // The averages that were compared are exact.
+  claim every game in plan.games { evenings(plan.games) % game.length.outcomes.value() == 0 }
+
   // This counts one gap too many in each half, which doesn't change the difference between them.
   lengths = plan.games.map(game => average_with_gap(game, plan.timing, plan.outcomes))
   var difference = Integer.from_int(0)
   for length in lengths { difference = difference.sub(length) }
+  spec values = lengths.map(length => length.value())
+  prove difference.value() == -values.sum()
 
   var best = 0, least = difference.abs()
   for place in 1..lengths.size {
+    invariant difference.value() == 2 * values[..place - 1].sum() - values.sum()
+    invariant place == 1
+      or (0 < best < place and least.value() == unevenness(plan.games, plan.timing, best))
+    invariant every other in 1..place { is_better(plan.games, plan.timing, best, other) }
+
     // This game moves from the second half to the first.
     difference = difference.add(lengths[place - 1].mul_int(2))
+    prove values[..place].sum() + values[place..].sum() == values.sum()
+    proof adds_up(plan.games[..place], values[..place], plan.timing, evenings(plan.games))
+    proof adds_up(plan.games[place..], values[place..], plan.timing, evenings(plan.games))
+    prove difference.abs().value() == unevenness(plan.games, plan.timing, place)
     if place == 1 or difference.abs().compare(least) <= 0 {
       best = place
       least = difference.abs()
@@ -53,7 +71,29 @@ pub fn first_half(plan: Schedule) -> Size {
 
 // It's multiplied by `scale`, which makes it a whole number.
 fn average_with_gap(game: Game, timing: Timing, scale: Nat) -> Integer {
+  claim result.value() == average_length([game], timing, scale.value()) + timing.gap * scale.value()
+
   calls = game.length.total_calls().mul(divide_exactly(scale, game.length.outcomes))
   paused = game.prizes * timing.check + timing.gap
   calls.to_integer().mul_int(timing.pace).add(scale.to_integer().mul_int(paused))
+}
+
+proof fn adds_up(half: [Game], lengths: [Int], timing: Timing, scale: Int) {
+  require half.size > 0, lengths.size == half.size
+  require every at, game in half {
+    lengths[at] == average_length([game], timing, scale) + timing.gap * scale
+  }
+
+  claim lengths.sum() == average_length(half, timing, scale) + timing.gap * scale
+  decreases half.size
+
+  spec last = half.size - 1
+  if last > 0 {
+    adds_up(half[..last], lengths[..last], timing, scale)
+    prove half == half[..last] + [half[last]]
+    prove pauses(half, timing, 0)
+      == pauses(half[..last], timing, 0) + pauses([half[last]], timing, 0) + timing.gap
+  } else {
+    prove half == [half[0]]
+  }
 }

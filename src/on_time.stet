@@ -6,6 +6,8 @@ import ./schedule { Game, Timing }
 
 // How many equally likely ways there are for the games to go.
 pub spec fn evenings(games: [Game]) -> Int {
+  claim result > 0
+
   last = games.last() else return 1
   evenings(games[..games.size - 1]) * last.length.outcomes.value()
 }
@@ -113,6 +115,8 @@ pub spec fn time_taken(games: [Game], calls: [Size], timing: Timing, first_half:
 
 // The time that's spent on anything but calls.
 pub spec fn pauses(games: [Game], timing: Timing, first_half: Int) -> Int {
+  claim result >= 0
+
   games.sum(game => game.prizes) * timing.check
     + max(games.size - 1, 0) * timing.gap
     + if 0 < first_half < games.size {

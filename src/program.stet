@@ -3,11 +3,12 @@ import ./chance { Chance, Percent }
 import ./halves { is_most_even }
 import ./on_time { are_too_long, evenings, evenings_within, is_likely_on_time, is_over_by }
 import ./schedule { Game, Schedule, Timing }
+import ./whole_calls { fewer_games_fit, interval_moves_time, same_count }
 
 // Any number of games would meet a chance of zero.
 pub type Required = Percent where it > 0
 
-// It comes after this many games.
+// `after` is the number of games that come before it.
 pub data Interval { after: Size, over_by: Int }
 
 // `over_by[n]` is the time by which `games[n]` has ended, with the required chance.
@@ -27,9 +28,22 @@ spec fn are_over_by(
   }
 }
 
+// Every game is one of the host's, and only a `game` line is played more often than it's listed.
 spec fn are_from(menu: [Game], games: [Game]) -> Bool {
   every game in games {
     menu.has(game) and (game.kind == :repeated or games.count_of(game) <= menu.count_of(game))
+  }
+}
+
+// The host's interval is between the most even halves, unless there's only one game.
+spec fn is_placed(interval: Interval?, games: [Game], over_by: [Int], timing: Timing) -> Bool {
+  if timing.interval is some(length) and games.size >= 2 {
+    interval is some(placed)
+      and is_most_even(games, timing, placed.after)
+      and over_by.size == games.size
+      and placed.over_by == over_by[placed.after - 1] + length
+  } else {
+    interval is none
   }
 }
 
@@ -60,7 +74,8 @@ pub fn arrange(menu: [Game], timing: Timing, required: Required) -> Program? {
   // It has no room before that for a `game`, or for a `once` line that hasn't been played.
   claim if result is some(offer) {
     every game in menu {
-      if game.kind == :repeated or offer.games.count_of(game) < menu.count_of(game) {
+      if game.kind == :repeated
+          or (game.kind == :once and offer.games.count_of(game) < menu.count_of(game)) {
         are_too_long(
           offer.games[..offer.games.size - ending.size] + [game] + ending,
           timing,
@@ -76,16 +91,9 @@ pub fn arrange(menu: [Game], timing: Timing, required: Required) -> Program? {
       and every time in offer.over_by { time <= timing.available }
   }
 
-  // It has the host's interval unless there's only one game, and that's between the most even
-  // halves.
+  // It has the interval, which is over by the previous game's time plus its own length.
   claim if result is some(offer) {
-    if timing.interval is some(length) and offer.games.size >= 2 {
-      offer.interval is some(interval)
-        and is_most_even(offer.games, timing, interval.after)
-        and interval.over_by == offer.over_by[interval.after - 1] + length
-    } else {
-      offer.interval is none
-    }
+    is_placed(offer.interval, offer.games, offer.over_by, timing)
   }
 
   // There's no program only if the finale doesn't fit alone or, with no finale, no game does.
@@ -97,44 +105,136 @@ pub fn arrange(menu: [Game], timing: Timing, required: Required) -> Program? {
     }
   }
 
+  // No other game is offered in place of a finale that doesn't fit.
+  claim if are_too_long(ending, timing, required) { result is none }
+
   finale = finale_of(menu)
-  var plan = Schedule(timing), over_by = List<Int>()
-  if not plan.chance_with(finale).is_at_least(required) { return none }
-  loop {
-    invariant are_over_by(plan.games, timing, 0, over_by, required)
+  var draft = Draft { plan: Schedule(timing), required, over_by: [] }
+  if not draft.plan.chance_with(finale).is_at_least(required) { return none }
+  draft.take_turns(menu, finale)
 
-    planned = plan.games.size
-    for game in menu {
-      if not has_turn(game, menu, plan.games) { continue }
-      if not plan.chance_with([game] + copy finale).is_at_least(required) { continue }
-      plan.add(game)
-      over_by.push(plan.over_by(required))
-    }
+  spec turns = draft.plan.games
+  on_time = draft.plan.chance_with(finale)
+  for at, game in finale {
+    invariant draft.plan.games == turns + finale[..at]
+    invariant draft.plan.timing == timing and draft.required == required
 
-    if plan.games.size == planned { break }
+    draft.add(game)
   }
 
-  on_time = plan.chance_with(finale)
-  for game in finale {
-    plan.add(game)
-    over_by.push(plan.over_by(required))
+  prove if turns.is_empty() and finale.is_empty() {
+    every game in menu { turns + [game] + finale == [game] }
   }
 
-  if plan.games.is_empty() { return none }
-  interval = place_interval(plan, edit over_by)
-  Program { games: plan.games, over_by, interval, on_time }
+  if draft.plan.games.is_empty() { return none }
+  (over_by, interval) = draft.with_interval()
+
+  spec games = draft.plan.games
+  spec first_half = interval?.after else 0
+  prove games == turns + ending and games[..games.size - ending.size] == turns
+  proof same_count(games, timing, first_half, timing.available)
+  proof same_count(games, timing, 1, timing.available)
+  prove is_likely_on_time(games, timing, first_half, required)
+  prove every at, time in over_by { time <= timing.available } by {
+    fewer_games_fit(games, at + 1, timing, first_half, required)
+  }
+
+  Program { games: draft.plan.games, over_by, interval, on_time }
 }
 
-// Also moves the times of the games that follow it.
-fn place_interval(plan: Schedule, edit over_by: List<Int>) -> Interval? {
-  length = try plan.timing.interval
-  if plan.games.size < 2 { return none }
-  after = halves.first_half(plan)
-  for at in after..over_by.size { over_by[at] += plan.timing.interval_delay() }
-  Interval { after, over_by: over_by[after - 1] + length }
+// The games so far, with their times as if there were no interval.
+type Draft { plan: Schedule, required: Required, over_by: List<Int> }
+  claim are_over_by(@plan.games, @plan.timing, 0, @over_by, @required)
+
+fn Draft.add(edit self, game: Game) {
+  claim @plan.games == old @plan.games + [game]
+  claim @plan.timing == old @plan.timing and @required == old @required
+
+  @plan.add(game)
+  @over_by.push(@plan.over_by(@required))
+}
+
+// Adds the games that come before the finale.
+fn Draft.take_turns(edit self, menu: [Game], finale: [Game]) {
+  proved require @plan.games.is_empty(), is_likely_on_time(finale, @plan.timing, 1, @required)
+  claim @plan.timing == old @plan.timing and @required == old @required
+  claim is_sound(menu, @plan.games, finale, @plan.timing, @required)
+  claim is_full(menu, menu, @plan.games, finale, @plan.timing, @required)
+
+  loop {
+    invariant is_sound(menu, @plan.games, finale, @plan.timing, @required)
+
+    planned = @plan.games.size
+    for at, game in menu {
+      invariant is_sound(menu, @plan.games, finale, @plan.timing, @required)
+      invariant if @plan.games.size == planned {
+        is_full(menu[..at], menu, @plan.games, finale, @plan.timing, @required)
+      }
+
+      if not has_turn(game, menu, @plan.games) { continue }
+      if @plan.chance_with([game] + copy finale).is_at_least(@required) { @add(game) }
+    }
+
+    if @plan.games.size == planned { break }
+  }
+}
+
+// The turns are the host's own, and leave time for the finale and any interval.
+spec fn is_sound(
+  menu: [Game],
+  turns: [Game],
+  finale: [Game],
+  timing: Timing,
+  required: Int,
+) -> Bool {
+  are_from(menu, turns)
+    and every game in turns { game.kind != :finale }
+    and is_likely_on_time(turns + finale, timing, 1, required)
+}
+
+// None of the `tried` games that still has a turn would fit.
+spec fn is_full(
+  tried: [Game],
+  menu: [Game],
+  turns: [Game],
+  finale: [Game],
+  timing: Timing,
+  required: Int,
+) -> Bool {
+  every game in tried {
+    if game.kind == :repeated
+        or (game.kind == :once and turns.count_of(game) < menu.count_of(game)) {
+      are_too_long(turns + [game] + finale, timing, required)
+    }
+  }
+}
+
+// Places the interval, and returns it with the games' times, which now allow for it.
+fn Draft.with_interval(self) -> (List<Int>, Interval?) {
+  claim are_over_by(@plan.games, @plan.timing, result.1?.after else 0, result.0, @required)
+  claim is_placed(result.1, @plan.games, result.0, @plan.timing)
+
+  if @plan.timing.interval is some(length) and @plan.games.size >= 2 {
+    after = halves.first_half(@plan)
+    delay = @plan.timing.interval_delay()
+    times = List.filled_by(@over_by.size, at => @over_by[at] + if at < after { 0 } else { delay })
+    prove every at in 0..times.size {
+      is_over_by(@plan.games[..at + 1], @plan.timing, after, times[at], @required)
+    } by {
+      interval_moves_time(@plan.games[..at + 1], @plan.timing, after, @over_by[at], @required)
+    }
+
+    return (times, Interval { after, over_by: times[after - 1] + length })
+  }
+
+  (@over_by, none)
 }
 
 fn has_turn(game: Game, menu: [Game], played: [Game]) -> Bool {
+  claim result
+    == (game.kind == :repeated
+      or (game.kind == :once and played.count_of(game) < menu.count_of(game)))
+
   match game.kind {
     :repeated => true
     // Several lines may have the same game, and it's played once for each.

@@ -4,8 +4,8 @@ import big { Nat }
 import parallel
 import ./chance { Chance, Percent }
 import ./odds { Odds }
-import ./on_time { evenings, evenings_within, is_over_by, pauses }
-import ./whole_calls { within_calls }
+import ./on_time { evenings, evenings_within, is_likely_within, is_over_by, pauses }
+import ./whole_calls { calls_within, same_count, within_calls }
 
 pub const longest_time = 24 * 60 * 60 * 1000
 
@@ -65,6 +65,12 @@ pub fn Schedule.chance_with(self, next: [Game]) -> Chance {
   delay = if @games.size + next.size >= 2 { @timing.interval_delay() } else { 0 }
   for_calls = @timing.available - @pauses_with(next) - delay
   part = if for_calls < 0 { Nat.zero() } else { @within_with(next, for_calls / @timing.pace) }
+  prove every first_half in 1..max(@games.size + next.size, 2) {
+    part.value() == evenings_within(@games + next, @timing, first_half, @timing.available)
+  } by {
+    same_count(@games + next, @timing, first_half, @timing.available)
+  }
+
   Chance { part, whole: @outcomes_with(next) }
 }
 
@@ -80,13 +86,22 @@ pub fn Schedule.add(edit self, game: Game) {
 }
 
 fn Schedule.pauses_with(self, next: [Game]) -> Int {
+  claim result == pauses(@games + next, @timing, 0)
+
   gaps = if @games.is_empty() { max(next.size - 1, 0) } else { next.size }
   @pauses + gaps * @timing.gap + next.sum(game => game.prizes) * @timing.check
 }
 
 fn Schedule.outcomes_with(self, next: [Game]) -> Nat {
+  claim result.value() == evenings(@games + next)
+
   var outcomes = @outcomes
-  for game in next { outcomes = outcomes.mul(game.length.outcomes) }
+  for at, game in next {
+    invariant outcomes.value() == evenings(@games + next[..at])
+
+    outcomes = outcomes.mul(game.length.outcomes)
+  }
+
   outcomes
 }
 
@@ -120,5 +135,15 @@ pub fn Schedule.over_by(self, required: Percent) -> Int {
 
   calls = @within.find_where(part => Chance { part, whole: copy @outcomes }.is_at_least(required))
     else panic("the games fit in the time available")
-  calls * @timing.pace + @pauses
+  time = calls * @timing.pace + @pauses
+  proof same_count(@games, @timing, 0, time)
+  prove every earlier in 0..time {
+    required == 0 or not is_likely_within(@games, @timing, 0, earlier, required)
+  } by {
+    same_count(@games, @timing, 0, earlier)
+    spec fewer = calls_within(@games, @timing, 0, earlier)
+    prove fewer < calls
+  }
+
+  time
 }
