@@ -69,10 +69,40 @@ All of a game's prizes are open from the first call, so in `game corners, line, 
 comes before the corners is paid at once. A game ends with its last prize, which has to be one that
 can't be won before any of the others on your cards. So `game line, corners` is refused.
 
+## An evening with a shape
+Four more lines are optional. examples/saturday.txt has them all:
+
+    time 2h
+    start 19:30    # from 00:00 to 23:59, with two digits on each side
+    interval 15m   # replaces one gap, and comes out of the time
+
+    game corners
+    game line
+    once letter T                   # takes its turn, and then drops out
+    finale line, two-lines, house   # always played, once and last
+
+Its report ends:
+
+    Program: 6 games in 2:00:00 from 19:30
+    Chance of finishing on time: 99.81%
+
+    Game  Prizes                  Over by (95% sure)
+       1  corners                              19:48
+       2  line                                 20:03
+       3  letter T                             20:21
+          Interval                             20:36
+       4  corners                              20:50
+       5  line                                 21:04
+       6  line, two-lines, house               21:25
+
+A game is added only if the whole evening still fits, with the finale and the interval. The interval
+then goes where the halves' average lengths are most nearly equal. A program of one game has none.
+
+## Exit codes
 | Exit code | Meaning |
 |-|-|
 | 0 | A program is offered |
-| 1 | No game fits. The odds are still printed |
+| 1 | The finale doesn't fit alone or, with no finale, no game does. The odds are still printed |
 | 2 | A mistake in the file or the options |
 | 3 | The output couldn't be written |
 | 4 | A pattern overlaps too much to count exactly |
@@ -102,13 +132,18 @@ to start with a full bag. They cover every run that finishes, and don't rule out
 - However the balls fall, all of a game's prizes have been won by the call that wins its last one.
   Each game is timed by its last prize's odds, with a check for each prize.
 - A program is offered only if it meets your required chance of finishing on time, and the chance
-  that comes with it is exact. If you ask for 100%, no run of the balls can make it late.
-- It holds only your games, and none of them could be added at its end. You get no program only if
-  no game fits alone.
-- Each "Over by" time is the earliest that has your required chance, before it's rounded.
+  that comes with it is exact, with the finale and the interval in their places. If you ask for 100%,
+  no run of the balls can make it late.
+- It holds only your games, and ends with your finale, which is played once. No `once` line is played
+  twice. No `game`, and no unplayed `once` line, could be added after its last turn, ahead of any
+  finale. You get no program only if your finale doesn't fit alone or, with no finale, no game does.
+- It has your interval exactly once, between two games, unless it has only one game. No other place
+  makes the halves' exact average lengths more nearly equal, and no later place ties.
+- Each game's "Over by" time is the earliest that has your required chance, before it's rounded,
+  counting the interval if that comes first. The interval's is the previous game's plus its length.
 - A chance is written as 0% or 0 only if it's impossible, and as 100% or 1 only if it's certain. Any
-  other percentage is the nearest of 0.01% to 99.99%, or a true bound such as "<0.01%". If no game
-  fits, each game's percentage is written as less than the one you required.
+  other percentage is the nearest of 0.01% to 99.99%, or a true bound such as "<0.01%". If there's no
+  program, each game's percentage is written as less than the one you required.
 - An accepted room has 1 to 12 cards, each with as many squares as the others. Every number is in
   the bag, and none is on a card twice.
 
@@ -118,13 +153,14 @@ to start with a full bag. They cover every run that finishes, and don't rule out
 - Every shape needs at least one ball, and none that's not in the bag. No count overflows.
 
 **Only tested:**
-- Reading the file: that the cards, drawn patterns and settings are the ones you typed, that a good
-  file is accepted, and that a bad setting is refused. So are the standard patterns' shapes, and
-  which prizes a refusal names.
+- Reading the file: that the cards, drawn patterns, kinds of game and settings are the ones you
+  typed, that a good file is accepted, and that a bad setting or a second finale is refused. So are
+  the standard patterns' shapes, and which prizes a refusal names.
 - Printing: which number goes where and in which form, the digits of a fraction, the rounding of
-  times, the earliest, latest and average calls, the bars and the exit codes.
-- That the games take turns in the order listed, and that one that's listed twice is named once
-  under "No time for" and "No program".
+  times, the times of day, the interval's row, the earliest, latest and average calls, the bars and
+  the exit codes.
+- That the games take turns in the order listed, that prizes are reported in the order first named,
+  and which games are named under "No time for" and "No program".
 - That a dozen tickets can be counted in the memory allowed, for a few deals. The times and limits
   above were measured by hand.
 

@@ -32,10 +32,23 @@ awk '
   END { if (tables != 5) exit 1 }
 ' out
 
+expect_exit 0 "$PROGRAM" --brief "$examples/saturday.txt"
+expect_text out 'Program: 6 games in 2:00:00 from 19:30'
+expect_text out '      Interval                             20:36'
+expect_text out '   6  line, two-lines, house               21:25'
+
 # The most cards, for the longest time.
 sed 's/^time .*/time 24h/' "$examples/friday.txt" > all-day
 expect_exit 0 "$PROGRAM" --brief all-day
 expect_text out 'games in 24:00:00'
+
+# The same whole day, with all of the lines that give it a shape.
+{ cat all-day; printf 'start 23:59\ninterval 1h\nonce line\nfinale two-lines, house\n'; } > shaped
+expect_exit 0 "$PROGRAM" --brief shaped
+expect_text out 'games in 24:00:00 from 23:59'
+[ "$(grep -c '^ *Interval ' out)" = 1 ]
+[ "$(grep -c '^ *[0-9]*  line  ' out)" = 1 ]
+tail -n 1 out | grep -q '[0-9]  two-lines, house  '
 
 sed 's/^time .*/time 5m/' "$examples/friday.txt" > rushed
 expect_exit 1 "$PROGRAM" --brief rushed
