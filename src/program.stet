@@ -151,7 +151,7 @@ fn Draft.add(edit self, game: Game) {
   claim @plan.timing == old @plan.timing and @required == old @required
 
   @plan.add(game)
-  @over_by.push(@plan.over_by(@required))
+  @over_by.push(@plan.over_by(@required) else panic("the games fit in the time available"))
 }
 
 // Adds the games that come before the finale.

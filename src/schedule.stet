@@ -4,7 +4,9 @@ import big { Nat }
 import parallel
 import ./chance { Chance, Percent }
 import ./odds { Odds }
-import ./on_time { evenings, evenings_within, is_likely_within, is_over_by, pauses }
+import ./on_time {
+  are_too_long, evenings, evenings_within, is_likely_on_time, is_likely_within, is_over_by, pauses,
+}
 import ./whole_calls { calls_within, same_count, within_calls }
 
 pub const longest_time = 24 * 60 * 60 * 1000
@@ -130,11 +132,21 @@ fn Schedule.within_with(self, next: [Game], calls: Size) -> Nat {
 
 // The earliest time from the start by which the games are over with the required chance, as if
 // there were no interval.
-pub fn Schedule.over_by(self, required: Percent) -> Int {
-  claim if required > 0 { is_over_by(@games, @timing, 0, result, required) }
+pub fn Schedule.over_by(self, required: Percent) -> Int? {
+  claim if required > 0 and result is some(time) { is_over_by(@games, @timing, 0, time, required) }
+  claim if required > 0 and not are_too_long(@games, @timing, required) { result is not none }
 
-  calls = @within.find_where(part => Chance { part, whole: copy @outcomes }.is_at_least(required))
-    else panic("the games fit in the time available")
+  prove every first_half in 1..max(@games.size, 2) {
+    if required > 0 and is_likely_on_time(@games, @timing, first_half, required) {
+      @within.any(part => part.value() * 10_000 >= @outcomes.value() * required)
+    }
+  } by {
+    same_count(@games, @timing, first_half, @timing.available)
+    prove calls_within(@games, @timing, first_half, @timing.available) < @within.size
+  }
+
+  calls =
+    try @within.find_where(part => Chance { part, whole: copy @outcomes }.is_at_least(required))
   time = calls * @timing.pace + @pauses
   proof same_count(@games, @timing, 0, time)
   prove every earlier in 0..time {
