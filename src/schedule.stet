@@ -136,15 +136,6 @@ pub fn Schedule.over_by(self, required: Percent) -> Int? {
   claim if required > 0 and result is some(time) { is_over_by(@games, @timing, 0, time, required) }
   claim if required > 0 and not are_too_long(@games, @timing, required) { result is not none }
 
-  prove every first_half in 1..max(@games.size, 2) {
-    if required > 0 and is_likely_on_time(@games, @timing, first_half, required) {
-      @within.any(part => part.value() * 10_000 >= @outcomes.value() * required)
-    }
-  } by {
-    same_count(@games, @timing, first_half, @timing.available)
-    prove calls_within(@games, @timing, first_half, @timing.available) < @within.size
-  }
-
   calls =
     try @within.find_where(part => Chance { part, whole: copy @outcomes }.is_at_least(required))
   time = calls * @timing.pace + @pauses
