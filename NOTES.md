@@ -1,7 +1,11 @@
 # Notes
 
 ## Open questions about the spec
-None.
+1. `--whole` asks for the nearest whole percentage, but that would break rule 6 for some chances. The
+   rule is kept, so those show as <1%, >99% or, under "No program", a bound such as <95%. Is that
+   easy enough to sign?
+2. If the required chance has decimals, so does that last bound: 66.666…% against a required 66.67%
+   shows as <66.67%, since 67% and <67% could both pass for enough. Would 66% be better?
 
 ## Rules that must always hold
 1. The odds are exact for our own cards. Cards that share numbers are never treated as independent.
@@ -20,6 +24,8 @@ None.
 9. The report's first line gives the numbers of cards and balls that its odds were worked out for.
 10. Every program ends with my finale, plays no `once` line twice, and has my interval exactly once,
     between two games, unless it has only one game.
+11. `--whole` changes only how chances are written. I get the same games, interval, times and exit
+    code as without it.
 
 ## Other rules
 - Every game uses all of the cards and a full bag of balls, and every win is claimed on its call.
@@ -65,8 +71,15 @@ None.
 - A pattern that needs no calls, such as a free square alone, is refused.
 - A time has to be in whole milliseconds, but any part of a microsecond is dropped first.
 - The required chance is from 0.01% to 100%, with at most two decimal places.
-- Percentages are rounded to the nearest 0.01%, but show as <0.01% or >99.99% in place of a false 0%
-  or 100%. A game that just misses a required 95% shows as <95.00%.
+- Without `--whole`, percentages are rounded to the nearest 0.01%, but show as <0.01% or >99.99% in
+  place of a false 0% or 100%. A game that just misses a required 95% shows as <95.00%.
+- With `--whole`, each exact chance is rounded by itself to the nearest 1%, with a half rounded up,
+  but shows as <1% or >99% in place of a false 0% or 100%. The required chance isn't rounded.
+- With `--whole`, a game that misses the required chance shows as less than that chance, as in <95%
+  or <99.9%, wherever its usual figure could pass for enough. Against a required 100%, >99% stays.
+- With `--whole`, a program's chance is still the nearest, even if that's below the required one: a
+  program that's 62.4% sure meets a required 62.3%, and shows as 62%.
+- `--whole` with `--exact` is refused before the file is read.
 - Times are rounded up to the second, except that the time under "No program" is rounded down. With
   `start`, each "Over by" is a time of day, rounded up to the minute, and midnight is 00:00.
 - A prize's table runs from the first call that can win to the last. Its Time column counts only
