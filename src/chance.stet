@@ -95,6 +95,16 @@ pub fn Chance.percent_short_of(self, required: Percent) -> Text {
   }
 }
 
+pub fn Chance.whole_percent(self) -> Text {
+  if @is_impossible() { return "0%" }
+  if @is_certain() { return "100%" }
+  match rounded_ratio(@part, @whole, 100) {
+    0 => "<1%"
+    100 => ">99%"
+    nearest => "{nearest}%"
+  }
+}
+
 // Returns the fraction in its lowest terms.
 pub fn Chance.fraction(self) -> Text {
   claim (result == "0") == (@part.value() == 0)

@@ -39,6 +39,28 @@ test "a chance that falls short is a bound only where rounding would hide that" 
   expect chance(19_999, 20_000).percent_short_of(10_000) == ">99.99%"
 }
 
+test "a whole percentage is rounded from the exact chance, and a half rounds up" {
+  expect chance(2, 15).whole_percent() == "13%"
+  expect chance(38, 1000).whole_percent() == "4%"
+  expect chance(1, 8).whole_percent() == "13%"
+  expect chance(55, 193).percent() == "28.50%" and chance(55, 193).whole_percent() == "28%"
+}
+
+test "each whole percentage is shown for just the chances that are nearest to it" {
+  for percent in 1..=99 {
+    for millionths in [percent * 10_000 - 5000, percent * 10_000 + 4999] {
+      expect chance(u64(millionths), 1_000_000).whole_percent() == "{percent}%"
+    }
+  }
+}
+
+test "a whole percentage never makes a thing look certain or impossible" {
+  expect chance(0, 7).whole_percent() == "0%"
+  expect chance(1, each(201, 1_000_000_000)).whole_percent() == "<1%"
+  expect chance(each(995_000, 999_999), 1_000_000).whole_percent() == ">99%"
+  expect chance(7, 7).whole_percent() == "100%"
+}
+
 test "a fraction is in its lowest terms" {
   expect chance(6, 8).fraction() == "3/4"
   expect chance(0, 8).fraction() == "0"
