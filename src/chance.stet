@@ -105,6 +105,25 @@ pub fn Chance.whole_percent(self) -> Text {
   }
 }
 
+// For a chance that's shown beside the one that it failed to reach.
+pub fn Chance.whole_percent_short_of(self, required: Percent) -> Text {
+  require not @is_at_least(required)
+
+  could_pass_for_enough = match rounded_ratio(@part, @whole, 100) {
+    0 => required < 100 and not @is_impossible()  // "<1%"
+    100 => required < hundredths_in_all           // ">99%"
+    nearest => nearest * 100 >= required
+  }
+
+  if could_pass_for_enough { "<{required_text(required)}" } else { @whole_percent() }
+}
+
+pub fn required_text(required: Percent) -> Text {
+  "{Percentage.units(required).text().without_trailing_zeros()}%"
+}
+
+expect required_text(10_000) == "100%" and required_text(9950) == "99.5%"
+
 // Returns the fraction in its lowest terms.
 pub fn Chance.fraction(self) -> Text {
   claim (result == "0") == (@part.value() == 0)

@@ -61,6 +61,30 @@ test "a whole percentage never makes a thing look certain or impossible" {
   expect chance(7, 7).whole_percent() == "100%"
 }
 
+test "a whole percentage that falls short is a bound only where it could pass for enough" {
+  expect chance(945, 1000).whole_percent_short_of(9500) == "<95%"
+  expect chance(944, 1000).whole_percent_short_of(9500) == "94%"
+  expect chance(946, 1000).whole_percent_short_of(9501) == "95%"
+  expect chance(2, 3).whole_percent_short_of(6667) == "<66.67%"
+  expect chance(624, 1000).whole_percent_short_of(6250) == "62%"
+}
+
+test "<1% and >99% give way to the required chance if it's within them" {
+  expect chance(0, 7).whole_percent_short_of(1) == "0%"
+  expect chance(each(4, 5), 1000).whole_percent_short_of(99) == "<0.99%"
+  expect chance(each(4, 5), 1000).whole_percent_short_of(100) == "<1%"
+  expect chance(4, 1000).whole_percent_short_of(9500) == "<1%"
+  expect chance(994, 1000).whole_percent_short_of(9990) == "99%"
+  expect chance(995, 1000).whole_percent_short_of(9990) == "<99.9%"
+  expect chance(995, 1000).whole_percent_short_of(10_000) == ">99%"
+}
+
+test "every required chance is written as it reads back" {
+  for required in 1..=10_000 {
+    expect Percentage.read(required_text(required).trim_suffix("%"))?.units == required
+  }
+}
+
 test "a fraction is in its lowest terms" {
   expect chance(6, 8).fraction() == "3/4"
   expect chance(0, 8).fraction() == "0"

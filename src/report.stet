@@ -1,6 +1,6 @@
 // The text that the host reads.
 import unicode
-import ./chance { Chance, Percentage, rounded_ratio }
+import ./chance { Chance, required_text, rounded_ratio }
 import ./games { Prize }
 import ./odds { Odds }
 import ./program { Program, Required, finale_of }
@@ -117,10 +117,6 @@ fn once_each(menu: [Game]) -> List<Game> {
   menu.filter(game => seen.add(game.name))
 }
 
-fn required_text(required: Required) -> Text {
-  "{Percentage.units(required).text().without_trailing_zeros()}%"
-}
-
 fn over_by_text(elapsed: Int, timing: Timing) -> Text {
   if timing.start is some(start) { time_of_day(start + elapsed) } else { clock(elapsed) }
 }
@@ -140,4 +136,3 @@ fn clock(milliseconds: Int) -> Text {
 expect clock(0) == "0:00:00" and clock(59_001) == "0:01:00" and clock(36_610_000) == "10:10:10"
 expect time_of_day(0) == "00:00" and time_of_day(1) == "00:01" and time_of_day(60_000) == "00:01"
 expect time_of_day(86_340_000) == "23:59" and time_of_day(86_340_001) == "00:00"
-expect required_text(10_000) == "100%" and required_text(9950) == "99.5%"
