@@ -84,7 +84,7 @@ fn plain_lines(text: Str) -> List<Text> {
 
 fn expect_as_played(evening: Evening) {
   refusal = evening.refusal()
-  output = work_out(evening.file(), Style { is_exact: true }) catch Mistake(mistake) {
+  output = work_out(evening.file(), Style { notation: :fraction }) catch Mistake(mistake) {
     expect refusal == some((mistake.line else 0, mistake.message))
     return
   }

@@ -1,10 +1,10 @@
-// bingo [--brief] [--exact] [--memory MB] [FILE]
+// bingo [--brief] [--exact | --whole] [--memory MB] [FILE]
 import cli
 import io
 import system
 import ./counting { Megabytes, usual_memory }
 import ./evening { TangledPrize }
-import ./report { Style }
+import ./report { Notation, Style }
 import ./sections { Mistake }
 
 // Works out when a room's bingo cards will win and share prizes, and arranges an evening's games.
@@ -12,10 +12,15 @@ data Options {
   file: cli.File?,                   // the cards, games and times, or else standard input
   brief: Bool,                       // leave out the call-by-call tables
   exact: Bool,                       // show chances as fractions
+  whole: Bool,                       // show chances as whole percentages
   memory: Megabytes = usual_memory,  // roughly how much memory a count may use
-}
+} where not (whole and exact), "--whole can't be used with --exact"
 
 Options is cli.Cli { file as "FILE", memory as "--memory MB" }
+
+fn Options.notation(self) -> Notation {
+  if @exact { :fraction } else if @whole { :whole_percent } else { :percent }
+}
 
 table Exit    | code: u8 {
   success     | 0
@@ -41,7 +46,7 @@ fn tangled_message(name: Str, memory: Megabytes) -> Text {
 
 fn main() -> u8 {
   options = cli.read<Options>("bingo") catch e { return cli.report(e) }
-  style = Style { is_exact: options.exact, is_brief: options.brief }
+  style = Style { notation: options.notation(), is_brief: options.brief }
   output = evening.work_out(read_text(options.file), style, options.memory) catch e {
     return match e {
       io.Error(error) => stop(:bad_input, "{error}")

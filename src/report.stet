@@ -9,14 +9,25 @@ import ./schedule { Game, Pace, Schedule, Timing }
 
 const longest_bar = 30
 
-pub data Style { is_exact: Bool = false, is_brief: Bool = false }
+// How a chance is written: 13.33%, 13% or 2/15.
+pub type Notation = percent | whole_percent | fraction
+
+pub data Style { notation: Notation = :percent, is_brief: Bool = false }
 
 fn Style.show(self, chance: Chance) -> Text {
-  if @is_exact { chance.fraction() } else { chance.percent() }
+  match @notation {
+    :percent => chance.percent()
+    :whole_percent => chance.whole_percent()
+    :fraction => chance.fraction()
+  }
 }
 
 fn Style.show_short_of(self, chance: Chance, required: Required) -> Text {
-  if @is_exact { chance.fraction() } else { chance.percent_short_of(required) }
+  match @notation {
+    :percent => chance.percent_short_of(required)
+    :whole_percent => chance.whole_percent_short_of(required)
+    :fraction => chance.fraction()
+  }
 }
 
 pub fn room_text(hall: Room) -> Text {
