@@ -84,7 +84,8 @@ fn plain_lines(text: Str) -> List<Text> {
 
 fn expect_as_played(evening: Evening) {
   refusal = evening.refusal()
-  output = work_out(evening.file(), Style { notation: :fraction }) catch Mistake(mistake) {
+  style = Style { notation: if evening.is_whole { :whole_percent } else { :fraction } }
+  output = work_out(evening.file(), style) catch Mistake(mistake) {
     expect refusal == some((mistake.line else 0, mistake.message))
     return
   }
@@ -97,6 +98,30 @@ fn expect_as_played(evening: Evening) {
 test "the whole report matches a room in which every order of the balls is played" (seed: u64) {
   var rng = random.new(seed)
   expect_as_played(random_evening(edit rng))
+}
+
+test "with whole percentages too, the report matches that room" (seed: u64) {
+  var rng = random.new(seed)
+  expect_as_played(Evening { ..random_evening(edit rng), is_whole: true })
+}
+
+// The required chance stays, since it's in "(95% sure)" or "95% sure to finish".
+fn without_chances(text: Str) -> List<Text> {
+  text.lines().map(line => {
+    if line.contains("sure") { return line.words().list().join(" ") }
+    line.words().map(word => if word.ends_with("%") { "?" } else { word }).join(" ")
+  })
+}
+
+test "whole percentages change nothing but the chances" (seed: u64) {
+  var rng = random.new(seed)
+  evening = Evening { ..random_evening(edit rng), required: 50 }
+  file = evening.file().replace("50%", "{rng.below(100)}.{rng.below(10)}1%")
+  is_brief = rng.below(2) == 0
+  usual = work_out(file, Style { is_brief }) catch Mistake(_) { return }
+  whole = work_out(file, Style { notation: :whole_percent, is_brief })
+  expect without_chances(whole.text) == without_chances(usual.text)
+  expect whole.has_program == usual.has_program
 }
 
 test "any three prizes, in any order, are played or refused as in that room" {

@@ -17,7 +17,7 @@ pub type Keyword = game | once | finale
 
 pub data Line { keyword: Keyword = :game, prizes: List<Pattern> }
 
-// Times are in seconds, and `required` is in percent.
+// Times are in seconds, and `required` is in percent. `is_whole` is for --whole, and not --exact.
 pub data Evening {
   cards: List<SmallCard>,
   lines: List<Line>,
@@ -28,6 +28,7 @@ pub data Evening {
   required: Int,
   start: Int? = none,
   interval: Int? = none,
+  is_whole: Bool = false,
 }
 
 fn title(game: [Pattern]) -> Text { game.map(prize => prize.title).join(", ") }
@@ -158,9 +159,11 @@ fn Evening.fits(self, games: [List<Pattern>]) -> Bool {
   @over_by(games, @first_half(games)) is not none
 }
 
+// With five balls, one game's chance is a multiple of 10%, so it never rounds up to the required
+// one.
 fn Evening.on_time(self, games: [List<Pattern>]) -> Text {
   endings = @endings(games, @first_half(games))
-  fraction(ended_by(endings, @available), endings.values().sum())
+  @chance(ended_by(endings, @available), endings.values().sum())
 }
 
 fn Evening.finale(self) -> List<List<Pattern>> {
@@ -191,6 +194,21 @@ fn fraction(part: Int, whole: Int) -> Text {
   "{part / part.gcd(whole)}/{whole / part.gcd(whole)}"
 }
 
+fn whole_percent(part: Int, whole: Int) -> Text {
+  // Of two that are equally near, this takes the first, which is the higher.
+  nearest = List
+      .filled_by(101, at => 100 - at)
+      .min_by(percent => (i128(part) * 100 - i128(whole) * percent).abs())
+    else panic("there are 101")
+  if nearest == 0 and part > 0 { return "<1%" }
+  if nearest == 100 and part < whole { return ">99%" }
+  "{nearest}%"
+}
+
+fn Evening.chance(self, part: Int, whole: Int) -> Text {
+  if @is_whole { whole_percent(part, whole) } else { fraction(part, whole) }
+}
+
 fn clock(seconds: Int) -> Text {
   "0:{(seconds / 60).zero_pad(2)}:{(seconds % 60).zero_pad(2)}"
 }
@@ -218,14 +236,14 @@ fn Evening.prize_lines(self, prize: Pattern) -> List<Text> {
   var lines: List<Text> = [
     "Prize: {prize.title} ({prize.meaning})",
     "First won between calls {earliest} and {latest}, after {tenths / 10}.{tenths % 10} on average.",
-    "Chance that it's shared: {fraction(wins.count(win => win.is_shared), wins.size)}",
+    "Chance that it's shared: {@chance(wins.count(win => win.is_shared), wins.size)}",
     "Call Time First win Won by now Shared if won now",
   ]
   for call in earliest..=latest {
     now = wins.filter(win => win.call == call)
-    by_now = fraction(wins.count(win => win.call <= call), wins.size)
-    shared = fraction(now.count(win => win.is_shared), now.size)
-    lines.push("{call} {clock(call * @pace)} {fraction(now.size, wins.size)} {by_now} {shared}")
+    by_now = @chance(wins.count(win => win.call <= call), wins.size)
+    shared = @chance(now.count(win => win.is_shared), now.size)
+    lines.push("{call} {clock(call * @pace)} {@chance(now.size, wins.size)} {by_now} {shared}")
   }
 
   lines
@@ -272,7 +290,7 @@ fn Evening.program_lines(self) -> List<Text> {
   lines
 }
 
-// The report with --exact, without its bars, blank lines and padding.
+// The report with --exact or --whole, without its bars, blank lines and padding.
 pub fn Evening.report(self) -> List<Text> {
   var prizes = List<Pattern>()
   for prize in @games().flat_map(game => game) { prizes.push_unique(prize) }
