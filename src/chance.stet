@@ -96,6 +96,19 @@ pub fn Chance.percent_short_of(self, required: Percent) -> Text {
 }
 
 pub fn Chance.whole_percent(self) -> Text {
+  // Only an impossible thing is shown as 0%, and only a certain one as 100%.
+  claim (result == "0%") == (@part.value() == 0)
+  claim (result == "100%") == (@part.value() == @whole.value())
+
+  // Any other chance is shown as the nearest percentage, or as a bound if that's 0% or 100%.
+  claim if 0 < @part.value() < @whole.value() {
+    (result == "<1%" and is_nearest(0, @part.value() * 100, @whole.value()))
+      or (result == ">99%" and is_nearest(100, @part.value() * 100, @whole.value()))
+      or any shown in 1..=99 {
+        is_nearest(shown, @part.value() * 100, @whole.value()) and result == "{shown}%"
+      }
+  }
+
   if @is_impossible() { return "0%" }
   if @is_certain() { return "100%" }
   match rounded_ratio(@part, @whole, 100) {
@@ -105,9 +118,25 @@ pub fn Chance.whole_percent(self) -> Text {
   }
 }
 
+// A reader would take the whole percentage for a chance that's less than `limit`.
+spec fn reads_as_whole_below(text: Str, limit: Percent) -> Bool {
+  text == "0%"
+    or (text == "<1%" and limit >= 100)
+    or (text == ">99%" and limit == 10_000)
+    or any shown in 1..=99 { shown * 100 < limit and text == "{shown}%" }
+}
+
 // For a chance that's shown beside the one that it failed to reach.
 pub fn Chance.whole_percent_short_of(self, required: Percent) -> Text {
   require not @is_at_least(required)
+
+  // It's the usual whole percentage if that reads as too little, and otherwise a true bound.
+  claim result
+    == if reads_as_whole_below(@whole_percent(), required) {
+      @whole_percent()
+    } else {
+      "<{required_text(required)}"
+    }
 
   could_pass_for_enough = match rounded_ratio(@part, @whole, 100) {
     0 => required < 100 and not @is_impossible()  // "<1%"
