@@ -30,6 +30,11 @@ call by call, and then the program:
 `--brief` leaves out the call-by-call tables, and `--exact` shows chances as fractions. With no file
 it reads standard input.
 
+`--whole` shows each chance as the nearest whole percentage, for signing to the room: 13.33% is `13%`,
+and 12.5% is too. Nothing else changes, and it can't be used with `--exact`. A chance that would round
+to a false 0% or 100% shows as `<1%` or `>99%`. Under "No program", one that could pass for your
+required chance shows as less than it, as in `<95%` or `<62.5%`.
+
 ## The file
 
     pace 12s     # for each call, at least 1s
@@ -142,8 +147,10 @@ to start with a full bag. They cover every run that finishes, and don't rule out
 - Each game's "Over by" time is the earliest that has your required chance, before it's rounded,
   counting the interval if that comes first. The interval's is the previous game's plus its length.
 - A chance is written as 0% or 0 only if it's impossible, and as 100% or 1 only if it's certain. Any
-  other percentage is the nearest of 0.01% to 99.99%, or a true bound such as "<0.01%". If there's no
-  program, each game's percentage is written as less than the one you required.
+  other percentage is the nearest of 0.01% to 99.99%, or a true bound such as "<0.01%". With
+  `--whole`, it's the nearest of 1% to 99%, with a half rounded up, or a true bound such as "<1%".
+- If there's no program, each game's percentage is written as less than the one you required. With
+  `--whole`, the digits of your required chance in a bound such as "<95%" are only tested.
 - An accepted room has 1 to 12 cards, each with as many squares as the others. Every number is in
   the bag, and none is on a card twice.
 
@@ -159,12 +166,14 @@ to start with a full bag. They cover every run that finishes, and don't rule out
 - Printing: which number goes where and in which form, the digits of a fraction, the rounding of
   times, the times of day, the interval's row, the earliest, latest and average calls, the bars and
   the exit codes.
+- That `--whole` changes nothing in the report but its chances, and is refused with `--exact`. The
+  proofs about the odds and the program hold with any options.
 - That the games take turns in the order listed, that prizes are reported in the order first named,
   and which games are named under "No time for" and "No program".
 - That a dozen tickets can be counted in the memory allowed, for a few deals. The times and limits
   above were measured by hand.
 
-The whole `--exact` report, apart from its bars, is compared with small rooms in which every order of
-the balls is played. For a dozen tickets, each call's odds, including "Shared if won now", are
-compared by checksum with a second exact count. They're also compared with inclusion and exclusion
-(`house`), with 40,000 played games, and with the same tickets renumbered.
+The `--exact` and `--whole` reports, apart from their bars, are compared with small rooms in which
+every order of the balls is played. For a dozen tickets, each call's odds, including "Shared if won
+now", are compared by checksum with a second exact count. They're also compared with inclusion and
+exclusion (`house`), with 40,000 played games, and with the same tickets renumbered.
