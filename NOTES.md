@@ -73,10 +73,9 @@
 - The required chance is from 0.01% to 100%, with at most two decimal places.
 - Without `--whole`, percentages are rounded to the nearest 0.01%, but show as <0.01% or >99.99% in
   place of a false 0% or 100%. A game that just misses a required 95% shows as <95.00%.
-- With `--whole`, each exact chance is rounded by itself to the nearest 1%, with a half rounded up,
-  but shows as <1% or >99% in place of a false 0% or 100%. The required chance isn't rounded.
-- With `--whole`, a game that misses the required chance shows as less than that chance, as in <95%
-  or <99.9%, wherever its usual figure could pass for enough. Against a required 100%, >99% stays.
+- With `--whole`, each exact chance is rounded by itself, so a column needn't add up.
+- With `--whole`, under "No program", <1% and >99% also give way to a required chance that's within
+  them, as in <0.5% or <99.9%. Against a required 100%, >99% stays.
 - With `--whole`, a program's chance is still the nearest, even if that's below the required one: a
   program that's 62.4% sure meets a required 62.3%, and shows as 62%.
 - `--whole` with `--exact` is refused before the file is read.
