@@ -123,51 +123,56 @@ which can take a few hundred MB if each card has over a hundred ways to win.
 A program of 60 games takes a second or two to arrange, and one of 250 about a minute.
 
 ## What's proved, and what isn't
-The proofs start from the cards, patterns and times as they were read, and end with the numbers that
-are handed over for printing. They take each order of the balls to be equally likely, and each game
-to start with a full bag. They cover every run that finishes, and don't rule out a crash.
+The working-out is proved. Reading your file and putting the report together are only tested. The
+proofs assume that every order of the balls is equally likely, and that each game starts with a full
+bag. They hold with any options, but don't rule out a crash.
 
-**Proved:**
-- The odds are exact for your cards, however they overlap. At each call, the chances of a first win,
-  of a win by now and of a shared prize are what a look at every possible draw would give. A prize
-  is shared only if two cards win on the same call. (src/winning.stet defines these.)
-- A prize is counted with just the numbers that its pattern's shapes cover on each card.
-- The report's first line is written from the very cards and balls that the odds are worked out for.
-  Its wording and its two numbers are only tested.
-- However the balls fall, all of a game's prizes have been won by the call that wins its last one.
-  Each game is timed by its last prize's odds, with a check for each prize.
-- A program is offered only if it meets your required chance of finishing on time, and the chance
-  that comes with it is exact, with the finale and the interval in their places. If you ask for 100%,
-  no run of the balls can make it late.
-- It holds only your games, and ends with your finale, which is played once. No `once` line is played
-  twice. No `game`, and no unplayed `once` line, could be added after its last turn, ahead of any
-  finale. You get no program only if your finale doesn't fit alone or, with no finale, no game does.
-- It has your interval exactly once, between two games, unless it has only one game. No other place
-  makes the halves' exact average lengths more nearly equal, and no later place ties.
-- Each game's "Over by" time is the earliest that has your required chance, before it's rounded,
-  counting the interval if that comes first. The interval's is the previous game's plus its length.
-- A chance is written as 0% or 0 only if it's impossible, and as 100% or 1 only if it's certain. Any
-  other percentage is the nearest of 0.01% to 99.99%, or a true bound such as "<0.01%". With
-  `--whole`, it's the nearest of 1% to 99%, with a half rounded up, or a true bound such as "<1%".
-- If there's no program, each game's percentage is written as less than the one you required. With
-  `--whole`, the digits of your required chance in a bound such as "<95%" are only tested.
+**Proved about the cards and the odds:**
 - An accepted room has 1 to 12 cards, each with as many squares as the others. Every number is in
   the bag, and none is on a card twice.
+- A prize needs just the numbers that its pattern's shapes cover on each card.
+- The odds are exact for your cards, however they overlap. At each call, the chances of a first win,
+  of a win by now and of a shared prize are what a look at every possible draw would give. A prize
+  is shared only if two or more cards win on the same call. (src/winning.stet defines these.)
+- The report's first line is about the same room as the odds.
+
+**Proved about the program:**
+- However the balls fall, all of a game's prizes have been won by the call that wins its last one.
+  Each game is timed by its last prize's odds, with a check for each prize.
+- A program is offered only if it meets your required chance of finishing on time. Its chance is
+  exact, and counts the finale and the interval. If you ask for 100%, no run of the balls can make
+  it late.
+- It holds only your games, and plays no `once` line twice. Your finale is played once, and last.
+- It's full. One more `game`, or an unplayed `once` line, wouldn't fit at the end, or just before
+  the finale if you have one.
+- You get no program only if your finale doesn't fit alone or, with no finale, no game does.
+- Your interval comes exactly once, between two games, unless there's only one game. It goes where
+  the halves' exact average lengths are most nearly equal, and a tie goes to the later place.
+- Before rounding, a game's "Over by" is the earliest time by which it has ended with your required
+  chance, counting any interval before it. The interval's is the previous game's plus its length.
+
+**Proved about rounding a chance:**
+- It's written as 0% or 0 only if it's impossible, and as 100% or 1 only if it's certain.
+- Any other percentage is the nearest 0.01% (or 1%, with `--whole`), with a half rounded up, or else
+  a true bound such as "<0.01%" or ">99%".
+- The rounding for the "No program" table never makes a chance that falls short read as enough.
+
+That the report uses the right rounding in each place, including that table, is only tested. So are
+the digits of your required chance, in a heading or in a `--whole` bound such as "<95%".
 
 **Checked in every run,** which would stop if one were false:
-- No count is negative, and the chances of a first win add up to one. The proof that the chance of a
-  win never falls, and reaches exactly one, rests on this.
+- No count is negative, and the chances of a first win add up to one. Given that, it's proved that
+  the chance of a win by now never falls, and reaches exactly one.
 - Every shape needs at least one ball, and none that's not in the bag. No count overflows.
 
 **Only tested:**
 - Reading the file: that the cards, drawn patterns, kinds of game and settings are the ones you
   typed, that a good file is accepted, and that a bad setting or a second finale is refused. So are
   the standard patterns' shapes, and which prizes a refusal names.
-- Printing: which number goes where and in which form, the digits of a fraction, the rounding of
-  times, the times of day, the interval's row, the earliest, latest and average calls, the bars and
-  the exit codes.
-- That `--whole` changes nothing in the report but its chances, and is refused with `--exact`. The
-  proofs about the odds and the program hold with any options.
+- Putting the report together: which number and which game's name go where, the first line's two
+  numbers, the digits of a fraction, the rounding of times, the times of day, the interval's row,
+  the earliest, latest and average calls, the bars and the exit codes.
+- That `--whole` changes nothing in the report but its chances, and is refused with `--exact`.
 - That the games take turns in the order listed, that prizes are reported in the order first named,
   and which games are named under "No time for" and "No program".
 - That a dozen tickets can be counted in the memory allowed, for a few deals. The times and limits
