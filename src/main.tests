@@ -950,3 +950,35 @@ test "--whole with --exact is refused" with scenarios {
       == refusal("--whole can't be used with --exact (see --help)")
   })
 }
+
+test "tickets whose blanks are typed as * are refused" with scenarios {
+  input = on_three_tickets("corners").replace(three_tickets, """
+    card P0
+    4 10 27 * * 57 67 * *
+    5 11 * 33 42 * 69 * *
+    8 12 * * * 59 * 74 88
+    card P1
+    * * 23 32 49 * 66 * 84
+    6 12 26 * * * 69 71 *
+    7 * 29 36 * 57 * 79 *
+    card P2
+    6 11 * * * 50 60 70 *
+    * 14 * 35 45 57 * * 89
+    7 19 25 * * * 63 79 *
+    """)
+  with_tool(() => {
+    expect run_command("--brief", input: input) == refusal(
+      "line 7: this card looks like a ticket with * for its blanks. "
+        + "Leave out the blanks, since * is a free square"
+    )
+  })
+}
+
+test "the message for a bad square doesn't lead to typing blanks as *" with scenarios {
+  input = on_three_tickets("line").replace("4 10 27 57 67", "4 10 27 - - 57 67 - -")
+  with_tool(() => {
+    expect run_command("", input: input) == refusal(
+      "line 8: \"-\" isn't a number from 1 to 90, or * for a free square. Leave out the blanks"
+    )
+  })
+}
