@@ -1,3 +1,6 @@
+import random
+import ./samples
+
 fn refusal(text: Str) -> Text {
   _ = read(sections.split(text)) catch mistake { return "{mistake.line else 0}: {mistake.message}" }
   "accepted"
@@ -41,4 +44,49 @@ test "a card's name may have numbers in it" {
 test "the number of balls is checked" {
   expect refusal("balls {each("0", "91", "")}") == "1: balls has to be from 1 to 90"
   expect refusal("balls 75\nballs 75") == "2: balls is given twice"
+}
+
+// A ticket's lines, with this mark in the four blanks of each row, or with the blanks left out.
+fn typed_ticket(ticket: Card, blank: Str, edit rng: random.Rng) -> Text {
+  var text = "card\n"
+  for row in ticket.chunks(5) {
+    var squares = row.map(square => if square is some(number) { "{number}" } else { "*" })
+    for _ in 0..4 { squares.insert(rng.below(squares.size + 1), blank) }
+    text.add("{squares.join(" ")}\n")
+  }
+
+  text
+}
+
+test "however a ticket's blanks are marked, the host is told to leave them out" (seed: u64) {
+  var rng = random.new(seed), tickets = samples.tickets(1 + rng.below(12), seed)
+  tickets[0][rng.below(15)] = none
+  plain = tickets.map(ticket => typed_ticket(ticket, "", edit rng))
+  expect read(sections.split(plain.join(""))).cards == tickets
+
+  // The habit may begin at any ticket.
+  blank = each("*", "-", ".", "_", "0", "x", "**")
+  first = each(0, rng.below(tickets.size))
+  marked = tickets[first..].map(ticket => typed_ticket(ticket, blank, edit rng))
+  expect refusal(plain[..first].join("") + marked.join("")).contains("Leave out the blanks")
+}
+
+test "* is a free square, unless every row has nine squares and four or more of them are *" {
+  columns = each(8, 9, 10)
+  free_by_row = [each(0, 3, 4, 8), each(3, 4, 5), each(3, 4)].first_items(each(1, 3))
+  var text = "card\n", card = Card()
+  for free in free_by_row {
+    for across in 0..columns {
+      card.push(if across < free { none } else { Ball(card.size + 1) })
+      text.add(if across < free { "* " } else { "{card.size} " })
+    }
+
+    text.add("\n")
+  }
+
+  if columns == 9 and free_by_row.all(free => free >= 4) {
+    expect refusal(text).starts_with("1: this card looks like a ticket")
+  } else {
+    expect read(sections.split(text)).cards == [card]
+  }
 }
