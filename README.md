@@ -74,6 +74,10 @@ All of a game's prizes are open from the first call, so in `game corners, line, 
 comes before the corners is paid at once. A game ends with its last prize, which has to be one that
 can't be won before any of the others on your cards. So `game line, corners` is refused.
 
+### Cards, names and comments
+- **Leave out a ticket's blanks.** A card is refused if every row has nine squares, four or more of
+  them `*`. On any other card `*` is a free square, even if you meant a blank.
+
 ## An evening with a shape
 Four more lines are optional. examples/saturday.txt has them all:
 

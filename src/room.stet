@@ -42,6 +42,13 @@ fn read_ball(word: Str) -> Ball? { Ball.of(try word.parse_digits(10)) }
 fn read_card(section: Section, grid: Grid, balls: Ball) -> Card {
   claim if succeeds { is_playable(result, grid, balls) }
 
+  if has_starred_blanks(section.rows) {
+    fail section.mistake(
+      "this card looks like a ticket with * for its blanks. "
+        + "Leave out the blanks, since * is a free square"
+    )
+  }
+
   if ends_in_a_row(section.value, grid) {
     fail section.mistake(
       "this card's name ends in a row of numbers. Put each row on a line of its own"
@@ -77,6 +84,14 @@ fn read_card(section: Section, grid: Grid, balls: Ball) -> Card {
   card
 }
 
+// A printed 90-ball ticket has nine columns, and four blanks in each row.
+fn has_starred_blanks(rows: [Row]) -> Bool {
+  not rows.is_empty() and rows.all(row => {
+    squares = row.text.words().list()
+    squares.size == 9 and squares.count(square => square == "*") >= 4
+  })
+}
+
 // If every card's top row were taken for its name, their sizes would still match. One number alone
 // is a fair name, as in "card 7".
 fn ends_in_a_row(name: Str, grid: Grid) -> Bool {
@@ -88,5 +103,7 @@ fn ends_in_a_row(name: Str, grid: Grid) -> Bool {
 fn read_square(word: Str, row: Row, balls: Ball) -> Ball? {
   if word == "*" { return none }
   if read_ball(word) is some(number) and number <= balls { return number }
-  fail row.mistake("\"{word}\" isn't a number from 1 to {balls}, or * for a free square")
+  fail row.mistake(
+    "\"{word}\" isn't a number from 1 to {balls}, or * for a free square. Leave out the blanks"
+  )
 }

@@ -22,12 +22,13 @@ test "there can be a dozen cards" {
 
 test "a card that can't be right is refused" {
   expect refusal("card") == "1: this card has no rows below it"
+  expect refusal("card\n1\ncard") == "3: this card needs 1 row, like the first"
   expect refusal("card\n1 2\n3 1") == "3: 1 is on this card twice"
   expect refusal("card\n1 2\n3") == "3: this row needs 2 squares, like the first card's top row"
   expect refusal("card\n1\n2\ncard\n3") == "4: this card needs 2 rows, like the first"
   word = each("0", "76", "-1", "1,", "99999999999999999999")
   expect refusal("card\n{word}\nballs 75")
-    == "2: \"{word}\" isn't a number from 1 to 75, or * for a free square"
+    == "2: \"{word}\" isn't a number from 1 to 75, or * for a free square. Leave out the blanks"
 }
 
 test "a top row that's typed beside `card` isn't taken for the card's name" {
