@@ -982,3 +982,12 @@ test "the message for a bad square doesn't lead to typing blanks as *" with scen
     )
   })
 }
+
+test "a top row that's typed between `card` and the name is refused" with scenarios {
+  input = on_three_tickets("house")
+    .replace(three_tickets, "card 4 10 27 57 67 Morag\n5 11 33 42 69\n8 12 59 74 88")
+  with_tool(() => {
+    expect run_command("", input: input)
+      == refusal("line 7: this card's name has a row of numbers. Put each row on a line of its own")
+  })
+}
