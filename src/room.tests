@@ -91,3 +91,36 @@ test "* is a free square, unless every row has nine squares and four or more of 
     expect read(sections.split(text)).cards == [card]
   }
 }
+
+type NameWord = morag | book_number | ball | year | star
+
+fn name_of(words: [NameWord]) -> Text {
+  words.map(word => ["Morag", "No.3", "7", "2027", "*"][Int(word)]).join(" ")
+}
+
+fn some_squares(how_many: Size, edit rng: random.Rng) -> List<Text> {
+  List.filled_by(how_many, at => if rng.below(5) == 0 { "*" } else { "{10 * at + 1}" })
+}
+
+test "a top row is never lost, whatever is typed on each side of it" (
+  before: List<NameWord>,
+  after: List<NameWord>,
+  seed: u64,
+) {
+  var rng = random.new(seed)
+  columns = each(2..=9)
+  top_row = some_squares(columns, edit rng).join(each(" ", "\t "))
+  next_row = List.filled_by(columns, at => "{10 * at + 2}").join(" ")
+  expect refusal("card {name_of(before)} {top_row} {name_of(after)}\n{next_row}")
+    .ends_with("Put each row on a line of its own")
+}
+
+test "a name is only a label if its squares are never a whole row together" (seed: u64) {
+  var rng = random.new(seed)
+  columns = each(2..=9)
+  name = List
+    .filled_by(3, _ => some_squares(rng.below(columns), edit rng).join(" "))
+    .join(each(" Morag ", " 2027 ", " 0 "))
+  row = List.filled_by(columns, at => "{at + 1}").join(" ")
+  expect read(sections.split("card {name}\n{row}")) == read(sections.split("card\n{row}"))
+}
