@@ -63,8 +63,8 @@
   named once, where it was first listed. Two games are the same if they list the same prizes in the
   same order.
 - All cards are the same size, and no number is on a card twice. Two cards may be identical.
-- A card's name is only a label for the host. It's refused if it ends in a whole row of two or more
-  squares, since that's likely to be the card's top row.
+- A card's name is only a label for the host. When it's searched for a row, a square is `*` or any
+  number from 1 to 90, even with a smaller bag.
 - Keywords and patterns' names are case-sensitive.
 - On a 90-ball ticket, a drawn pattern's columns are each row's first to fifth numbers.
 - Only square cards have diagonals.

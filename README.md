@@ -77,6 +77,9 @@ can't be won before any of the others on your cards. So `game line, corners` is 
 ### Cards, names and comments
 - **Leave out a ticket's blanks.** A card is refused if every row has nine squares, four or more of
   them `*`. On any other card `*` is a free square, even if you meant a blank.
+- **Put each row on a line of its own.** A card's name is refused if it has a whole row of two or
+  more squares anywhere in it, as in `card 4 10 27 57 67 Morag`. Squares count only as separate
+  words, so the row in `card Morag:4 10 27 57 67` isn't noticed, and nor is a row of one square.
 
 ## An evening with a shape
 Four more lines are optional. examples/saturday.txt has them all:

@@ -49,10 +49,8 @@ fn read_card(section: Section, grid: Grid, balls: Ball) -> Card {
     )
   }
 
-  if ends_in_a_row(section.value, grid) {
-    fail section.mistake(
-      "this card's name ends in a row of numbers. Put each row on a line of its own"
-    )
+  if has_a_row(section.value, grid) {
+    fail section.mistake("this card's name has a row of numbers. Put each row on a line of its own")
   }
 
   if section.rows.size != grid.rows {
@@ -94,10 +92,10 @@ fn has_starred_blanks(rows: [Row]) -> Bool {
 
 // If every card's top row were taken for its name, their sizes would still match. One number alone
 // is a fair name, as in "card 7".
-fn ends_in_a_row(name: Str, grid: Grid) -> Bool {
+fn has_a_row(name: Str, grid: Grid) -> Bool {
   words = name.words().list()
-  2 <= grid.columns <= words.size
-    and words.last_items(grid.columns).all(word => word == "*" or read_ball(word) is not none)
+  runs = words.split_where(word => word != "*" and read_ball(word) is none)
+  grid.columns >= 2 and runs.any(squares => squares.size >= grid.columns)
 }
 
 fn read_square(word: Str, row: Row, balls: Ball) -> Ball? {

@@ -34,11 +34,12 @@ test "a card that can't be right is refused" {
 test "a top row that's typed beside `card` isn't taken for the card's name" {
   name = each("", "Morag ", "12 ")
   expect refusal("card {name}4 10 {each("27", "*")} 57 67\n5 11 33 42 69\n8 12 59 74 88")
-    == "1: this card's name ends in a row of numbers. Put each row on a line of its own"
+    == "1: this card's name has a row of numbers. Put each row on a line of its own"
 }
 
 test "a card's name may have numbers in it" {
-  expect refusal("card {each("7", "book 3 7", "1 2 3 spare", "2027 1 8")}\n1 2 3") == "accepted"
+  expect refusal("card {each("7", "book 3 7", "1 2 spare 3", "2027 1 8")}\n1 2 3") == "accepted"
+  expect refusal("card 1 2 3 spare\n1 2 3").starts_with("1: this card's name has a row")
   expect refusal("card 7\n1\n2") == "accepted"
 }
 
