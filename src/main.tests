@@ -991,3 +991,59 @@ test "a top row that's typed between `card` and the name is refused" with scenar
       == refusal("line 7: this card's name has a row of numbers. Put each row on a line of its own")
   })
 }
+
+test "a # with a digit after it is part of a name, and any other starts a comment" with scenarios {
+  input = """
+    balls 4
+    pace 10s #1 number
+    check 5s
+    gap 0s
+    time 100s
+    chance 95%
+    game Special #1, house #two prizes
+    pattern Special #1
+    x .
+    #1 is my card
+    card #1 # 3 4
+    1 2
+    """
+  expected = """
+    Room: 1 card, 4 balls
+
+    Prize: Special #1 (as drawn)
+    First won between calls 1 and 4, after 2.5 on average.
+    Chance that it's shared: 0
+
+    Prize: house (every number)
+    First won between calls 2 and 4, after 3.3 on average.
+    Chance that it's shared: 0
+
+    Program: 2 games in 0:01:40
+    Chance of finishing on time: 1
+
+    Game  Prizes             Over by (95% sure)
+       1  Special #1, house             0:00:50
+       2  Special #1, house             0:01:40
+
+    """
+  with_tool(() => {
+    expect run_command("--brief --exact", input: input) == CommandResult { stdout: expected }
+  })
+}
+
+test "a top row after a card's number is refused" with scenarios {
+  input = on_three_tickets("house")
+    .replace(three_tickets, "card #1 4 10 27 57 67\n5 11 33 42 69\n8 12 59 74 88")
+  with_tool(() => {
+    expect run_command("", input: input)
+      == refusal("line 7: this card's name has a row of numbers. Put each row on a line of its own")
+  })
+}
+
+test "a pattern whose name would read as two games is refused" with scenarios {
+  input = "game top; left\npattern top; left\nx .\n{one_card}time 60s\nchance 95%"
+  with_tool(() => {
+    expect run_command("", input: input)
+      == refusal("line 2: a pattern needs a name, with no commas, semicolons or control characters")
+  })
+}
