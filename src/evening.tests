@@ -221,3 +221,48 @@ test "a line that's run into a keyword's line is refused, and never left out" (s
   run_on = lines.map(line => if line.starts_with(keyword.name) { "{line} " } else { "{line}\n" })
   expect work_out(run_on.join(""), Style {}) fails Mistake { .. }
 }
+
+// There's time for only the first game.
+fn evening_with_pattern(name: Str, keyword: Str) -> Text {
+  """
+    balls 4
+    pace 10s
+    time 40s
+    chance 100%
+    {keyword} {name}, house
+    once {name}
+    game {name}, line
+    pattern {name}
+    x .
+    card {name}
+    1 2
+    """
+}
+
+test "a pattern's name never changes the games, or how they read under \"No time for\"" {
+  mark = Char(u8(each(0x21..0x7f)))
+  name = "{each("", "Top", "Top ")}{mark}{each("0", "9 left")}"
+  keyword = each("game", "once", "finale")
+  output = work_out(evening_with_pattern(name, keyword), Style {}) catch Mistake(mistake) {
+    expect mark is ',' | ';' and mistake.line == some(8)
+    return
+  }
+
+  usual = work_out(evening_with_pattern("NAME", keyword), Style {})
+  expect plain_lines(output.text) == plain_lines(usual.text.replace("NAME", name))
+
+  (_, some(left_out)) = output.text.cut_text("No time for:") else panic("two games don't fit")
+  expect left_out.split(';').map(game => game.split(',').map(prize => copy prize.trim()))
+    == [[name], [name, "line"]]
+}
+
+test "any other # starts a comment, which changes nothing" {
+  var lines = every_kind_of_line.lines().map(line => copy line)
+  at = each(0..lines.size)
+  comment = each("#", "# 1", "#two, #2", "##1", "#-1", "#\u{661}", "#1 2", "#0")
+  is_named = ["card", "pattern", "game", "once", "finale"].any(word => lines[at].starts_with(word))
+  if is_named and comment is "#1 2" | "#0" { return }
+
+  lines[at].add("{each("", " ")}{comment}\n{comment}")
+  expect work_out(lines.join("\n"), Style {}) == work_out(every_kind_of_line, Style {})
+}

@@ -112,7 +112,8 @@ test "a top row is never lost, whatever is typed on each side of it" (
   columns = each(2..=9)
   top_row = some_squares(columns, edit rng).join(each(" ", "\t "))
   next_row = List.filled_by(columns, at => "{10 * at + 2}").join(" ")
-  expect refusal("card {name_of(before)} {top_row} {name_of(after)}\n{next_row}")
+  (ahead, behind) = each((" ", " "), (" #1 ", " "), ("#1 ", " "), (" ", " #1 "), (" ", "#1 "))
+  expect refusal("card{ahead}{name_of(before)} {top_row}{behind}{name_of(after)}\n{next_row}")
     .ends_with("Put each row on a line of its own")
 }
 
