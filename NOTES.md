@@ -64,7 +64,8 @@
   same order.
 - All cards are the same size, and no number is on a card twice. Two cards may be identical.
 - A card's name is only a label for the host. When it's searched for a row, a square is `*` or any
-  number from 1 to 90, even with a smaller bag.
+  number from 1 to 90, even with a smaller bag. A `#` starts a new word, so `card 4 10 27 57 67#1`
+  is refused, and `#4` isn't a square.
 - Keywords and patterns' names are case-sensitive.
 - On a 90-ball ticket, a drawn pattern's columns are each row's first to fifth numbers.
 - Only square cards have diagonals.

@@ -80,6 +80,10 @@ can't be won before any of the others on your cards. So `game line, corners` is 
 - **Put each row on a line of its own.** A card's name is refused if it has a whole row of two or
   more squares anywhere in it, as in `card 4 10 27 57 67 Morag`. Squares count only as separate
   words, so the row in `card Morag:4 10 27 57 67` isn't noticed, and nor is a row of one square.
+- **`#1` can be part of a name.** On a `card`, `pattern`, `game`, `once` or `finale` line, a `#` with
+  a digit straight after it belongs to the name, as in `game Special #1, house`. Every other `#`
+  starts a comment, so `game Special #A, house` is just `game Special`.
+- **A pattern's name can't have a comma or a semicolon,** since those separate prizes and games.
 
 ## An evening with a shape
 Four more lines are optional. examples/saturday.txt has them all:

@@ -97,8 +97,10 @@ fn read_patterns(file: [Section], grid: Grid) -> Map<Text, Pattern> {
 
   for section in sections.all(file, :pattern) {
     name = section.value
-    if name.is_empty() or name.has(',') or name.chars.any(char => char.is_unsafe_to_print()) {
-      fail section.mistake("a pattern needs a name, with no commas or control characters")
+    if name.is_empty() or name.chars.any(char => char is ',' | ';' or char.is_unsafe_to_print()) {
+      fail section.mistake(
+        "a pattern needs a name, with no commas, semicolons or control characters"
+      )
     }
 
     if patterns.has(name) {

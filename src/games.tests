@@ -38,8 +38,8 @@ test "a drawn pattern is won by any of its shapes" {
 }
 
 test "a pattern that can't be right is refused" {
-  expect refusal("pattern {each("", "a,b", "a\u{1b}b")}")
-    == "4: a pattern needs a name, with no commas or control characters"
+  expect refusal("pattern {each("", "a,b", "a;b", "a\u{1b}b")}")
+    == "4: a pattern needs a name, with no commas, semicolons or control characters"
   expect refusal("pattern line") == "4: there's already a pattern called \"line\""
   expect refusal("pattern p\n{each("", "xxx", "xxx\nxxx\nor")}")
     == "4: each shape needs 2 rows, like the cards"

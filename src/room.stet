@@ -93,7 +93,8 @@ fn has_starred_blanks(rows: [Row]) -> Bool {
 // If every card's top row were taken for its name, their sizes would still match. One number alone
 // is a fair name, as in "card 7".
 fn has_a_row(name: Str, grid: Grid) -> Bool {
-  words = name.words().list()
+  spaced = name.replace("#", " #")  // The row in "4 10 27#1" ends with 27.
+  words = spaced.words().list()
   runs = words.split_where(word => word != "*" and read_ball(word) is none)
   grid.columns >= 2 and runs.any(squares => squares.size >= grid.columns)
 }

@@ -1,20 +1,20 @@
 // Splits the host's file into sections. Each starts with a keyword, and cards and patterns have
 // rows below it.
 
-pub table Keyword | has_rows: Bool {
-  balls           | false
-  card            | true
-  pattern         | true
-  game            | false
-  once            | false
-  finale          | false
-  pace            | false
-  check           | false
-  gap             | false
-  interval        | false
-  time            | false
-  chance          | false
-  start           | false
+pub table Keyword | has_rows: Bool | has_names: Bool {
+  balls           | false          | false
+  card            | true           | true
+  pattern         | true           | true
+  game            | false          | true
+  once            | false          | true
+  finale          | false          | true
+  pace            | false          | false
+  check           | false          | false
+  gap             | false          | false
+  interval        | false          | false
+  time            | false          | false
+  chance          | false          | false
+  start           | false          | false
 }
 
 // `line` is none if the mistake is something that the file leaves out.
@@ -35,7 +35,8 @@ pub fn split(text: Str) -> List<Section> {
     row = Row { line: index + 1, text: line.cut('#').0.trim() }
     word = row.text.words().first() else continue
     if Keyword.from_name(word) is some(keyword) {
-      sections.push(Section { line: row.line, keyword, value: row.text.trim_prefix(word).trim() })
+      value = keyword.without_comment(line).trim().trim_prefix(word).trim()
+      sections.push(Section { line: row.line, keyword, value })
     } else if is_meant_as_keyword(word) {
       keywords = Keyword.all.map(keyword => keyword.name).join(", ")
       fail row.mistake("\"{word}\" isn't one of {keywords}")
@@ -47,6 +48,17 @@ pub fn split(text: Str) -> List<Section> {
   }
 
   sections
+}
+
+// A # with a digit straight after it can be part of a name, as in "Special #1".
+fn Keyword.without_comment(self, line: Str) -> Str {
+  for at, byte in line.bytes {
+    if byte != '#' { continue }
+    is_in_name = @has_names and line.get(at + 1) is some(next) and next.is_digit()
+    if not is_in_name { return line[..at] }
+  }
+
+  line
 }
 
 // The only letters that start a row are a pattern's `x` and `or`.
