@@ -17,6 +17,7 @@ const tiny = """
   """
 
 const friday: Str = embed "../examples/friday.txt"
+const saturday: Str = embed "../examples/saturday.txt"
 
 fn with_tool(scene: fn()) {
   scenarios.run(main, autostart: false, files: [("tiny", tiny)], scene)
@@ -1045,5 +1046,23 @@ test "a pattern whose name would read as two games is refused" with scenarios {
   with_tool(() => {
     expect run_command("", input: input)
       == refusal("line 2: a pattern needs a name, with no commas, semicolons or control characters")
+  })
+}
+
+fn stray_break_on(line: Int) -> CommandResult {
+  refusal("line {line}: this line has a stray line break. Delete it, and start a new line there")
+}
+
+test "a comment doesn't swallow the finale" with scenarios {
+  input = saturday.replace("drops out\n", "drops out{each("\r", "\u{2028}")}")
+  with_tool(() => {
+    expect run_command("--brief", input: input) == stray_break_on(13)
+  })
+}
+
+test "a lone carriage return doesn't join a card's rows" with scenarios {
+  input = "card\n1 2\r3 4\ngame line\npace 10s\ntime 1h\nchance 95%"
+  with_tool(() => {
+    expect run_command("--brief", input: input) == stray_break_on(2)
   })
 }
