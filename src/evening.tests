@@ -266,3 +266,36 @@ test "any other # starts a comment, which changes nothing" {
   lines[at].add("{each("", " ")}{comment}\n{comment}")
   expect work_out(lines.join("\n"), Style {}) == work_out(every_kind_of_line, Style {})
 }
+
+const line_breaks: List<Text> = ["\r", "\u{b}", "\u{c}", "\u{85}", "\u{2028}", "\u{2029}"]
+
+fn outcome(input: Str) -> Text {
+  _ = work_out(input, Style {}) catch Mistake { line, message } {
+    return "{line else 0}: {message}"
+  }
+
+  "accepted"
+}
+
+test "no kind of line break hides a line or joins two, wherever it is" {
+  lines = every_kind_of_line.lines()
+  line = each(1..lines.size)
+  comment = each("", " #", " # note ", " #1")
+  line_break = line_breaks[each(0..line_breaks.size)]
+  gap = each("", " ", "\r", "# ")
+  input = "{lines[..line].join("\n")}{comment}{line_break}{gap}{lines[line..].join("\n")}"
+  expect outcome(input).starts_with("{line}: this line has a stray line break")
+}
+
+test "a line break with nothing on one side of it changes nothing" {
+  line_break = line_breaks[each(0..line_breaks.size)]
+  ending = each(
+    "\r\n",
+    "\r\r\n",
+    "\r \n\u{c}",
+    " # note{line_break}\n",
+    " #{line_break} \t{line_break}\u{a0}\r\n",
+  )
+  input = "\u{feff}\r{every_kind_of_line.replace("\n", ending)}\r"
+  expect work_out(input, Style {}) == work_out(every_kind_of_line, Style {})
+}
