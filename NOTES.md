@@ -26,6 +26,8 @@
     between two games, unless it has only one game.
 11. `--whole` changes only how chances are written. I get the same games, interval, times and exit
     code as without it.
+12. A comment never hides what follows a line break: a line feed, carriage return, vertical tab, form
+    feed, U+0085, U+2028 or U+2029.
 
 ## Other rules
 - Every game uses all of the cards and a full bag of balls, and every win is claimed on its call.
@@ -66,6 +68,8 @@
 - A card's name is only a label for the host. When it's searched for a row, a square is `*` or any
   number from 1 to 90, even with a smaller bag. A `#` starts a new word, so `card 4 10 27 57 67#1`
   is refused, and `#4` isn't a square.
+- Whitespace of any kind isn't text, so a line break with only that before or after it on its line
+  isn't stray. A message's line number counts only line feeds.
 - Keywords and patterns' names are case-sensitive.
 - On a 90-ball ticket, a drawn pattern's columns are each row's first to fifth numbers.
 - Only square cards have diagonals.

@@ -84,6 +84,9 @@ can't be won before any of the others on your cards. So `game line, corners` is 
   a digit straight after it belongs to the name, as in `game Special #1, house`. Every other `#`
   starts a comment, so `game Special #A, house` is just `game Special`.
 - **A pattern's name can't have a comma or a semicolon,** since those separate prizes and games.
+- **A line ends with a line feed,** or Windows' carriage return and line feed. It's refused if a
+  carriage return, vertical tab, form feed, U+0085, U+2028 or U+2029 has text on both sides of it,
+  even in a comment. Pasted text can have these, and an editor may show them as line breaks.
 
 ## An evening with a shape
 Four more lines are optional. examples/saturday.txt has them all:

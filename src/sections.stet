@@ -1,5 +1,6 @@
 // Splits the host's file into sections. Each starts with a keyword, and cards and patterns have
 // rows below it.
+import unicode
 
 pub table Keyword | has_rows: Bool | has_names: Bool {
   balls           | false          | false
@@ -33,6 +34,10 @@ pub fn split(text: Str) -> List<Section> {
   var sections = List<Section>()
   for index, line in text.trim_prefix("\u{feff}").lines() {
     row = Row { line: index + 1, text: line.cut('#').0.trim() }
+    if has_stray_break(line) {
+      fail row.mistake("this line has a stray line break. Delete it, and start a new line there")
+    }
+
     word = row.text.words().first() else continue
     if Keyword.from_name(word) is some(keyword) {
       value = keyword.without_comment(line).trim().trim_prefix(word).trim()
@@ -48,6 +53,13 @@ pub fn split(text: Str) -> List<Section> {
   }
 
   sections
+}
+
+// An editor may show such a line as two. The breaks all count as whitespace, so those that are left
+// after trimming have text on both sides.
+fn has_stray_break(line: Str) -> Bool {
+  unicode.trim(line).chars
+    .any(char => char is '\r' | '\u{b}' | '\u{c}' | '\u{85}' | '\u{2028}' | '\u{2029}')
 }
 
 // A # with a digit straight after it can be part of a name, as in "Special #1".
