@@ -1066,3 +1066,23 @@ test "a lone carriage return doesn't join a card's rows" with scenarios {
     expect run_command("--brief", input: input) == stray_break_on(2)
   })
 }
+
+// A dozen cards, each a column of numbers that overlaps the next.
+fn tall_cards(rows: Size) -> Text {
+  List
+    .filled_by(12, card => {
+      "card P{card}\n{List.filled_by(rows, row => "{5 * card + row + 1}\n").join("")}"
+    })
+    .join("")
+}
+
+test "a prize with too many shapes for its cards is refused, whatever the memory" with scenarios {
+  input = "balls 90\npace 10s\ncheck 0s\ngap 0s\ntime 600s\nchance 95%\ngame two-lines\n"
+  message = "bingo: line 7: \"two-lines\" has too many shapes. A prize's shapes times the number "
+    + "of cards can be at most 6500, and this is 561 times 12. Use fewer cards or shapes\n"
+  options = each("--brief", "--memory 1", "--memory 1000000")
+  with_tool(() => {
+    expect run_command(options, input: input + tall_cards(34))
+      == CommandResult { exit_code: 4, stderr: message }
+  })
+}
