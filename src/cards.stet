@@ -4,6 +4,9 @@ import bitset { BitSet }
 pub const max_cards = 12
 pub const max_balls = 90
 
+// A prize has a winning set for each shape on each card.
+pub const max_sets = 6500
+
 pub type Ball = Int where 1 <= it <= max_balls
 
 pub data Grid { rows: Size, columns: Size }

@@ -10,7 +10,7 @@
 // other set may complete.
 part counting_proof
 
-import ./cards { Ball, WinningSet }
+import ./cards { Ball, WinningSet, max_sets }
 import ./endings { Question, count_at, endings, endings_are_draws }
 import ./groups { Group, group_numbers, is_group, is_grouping }
 import ./mask { Mask }
@@ -113,6 +113,7 @@ pub fn can_be_drawn(set: WinningSet, balls: Ball) -> Bool {
 
 pub fn count_draws(balls: Ball, sets: [WinningSet], memory: Megabytes = usual_memory) -> Tally {
   require sets.all(set => can_be_drawn(set, balls))
+  proved require sets.size <= max_sets
 
   // These are the counts that a look at every draw would give.
   claim if succeeds {

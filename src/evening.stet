@@ -1,4 +1,5 @@
 // Takes the host's file to the finished report.
+import ./cards { max_sets }
 import ./counting { Megabytes, usual_memory }
 import ./games { Prize, are_played_in, names_tell_prizes_apart }
 import ./odds { Odds, are_odds_of }
@@ -106,6 +107,8 @@ fn report_on(
 }
 
 fn count(prize: Prize, hall: Room, memory: Megabytes) -> Odds {
+  proved require prize.sets.size <= max_sets
+
   odds.of_prize(hall.balls, prize.sets, memory) catch _ { fail TangledPrize { name: prize.name } }
 }
 

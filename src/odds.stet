@@ -2,7 +2,7 @@
 part odds_proof
 
 import big { Integer, Nat }
-import ./cards { Ball, WinningSet }
+import ./cards { Ball, WinningSet, max_sets }
 import ./chance { Chance, divide_exactly, rounded_ratio }
 import ./counting { Megabytes, count_draws, usual_memory }
 import ./shortcuts { choose, next_choice }
@@ -54,6 +54,7 @@ spec fn sum_of(counts: [Nat]) -> Int { counts.sum(count => count.value()) }
 
 pub fn of_prize(balls: Ball, sets: [WinningSet], memory: Megabytes = usual_memory) -> Odds {
   require not sets.is_empty()
+  proved require sets.size <= max_sets
   claim if succeeds { are_odds_of(result, balls, sets) }
 
   tally = count_draws(balls, sets, memory)

@@ -21,6 +21,8 @@ type Plan {
 }
 
 pub fn cheap_order(groups: [Group], sets: [WinningSet]) -> List<Group> {
+  // With more sets, the search could fill the machine, since --memory doesn't cover it.
+  proved require sets.size <= 6500
   claim is_permutation(result, groups)
 
   needed = groups
