@@ -73,6 +73,8 @@
 - Keywords and patterns' names are case-sensitive.
 - On a 90-ball ticket, a drawn pattern's columns are each row's first to fifth numbers.
 - Only square cards have diagonals.
+- A shape that's drawn twice counts twice toward the limit of 6500. That refusal gives the line of
+  the first game with such a prize, and may come before a mistake in a later game or in the times.
 - A pattern that needs no calls, such as a free square alone, is refused.
 - A time has to be in whole milliseconds, but any part of a microsecond is dropped first.
 - The required chance is from 0.01% to 100%, with at most two decimal places.

@@ -124,15 +124,20 @@ then goes where the halves' average lengths are most nearly equal. A program of 
 | 1 | The finale doesn't fit alone or, with no finale, no game does. The odds are still printed |
 | 2 | A mistake in the file or the options |
 | 3 | The output couldn't be written |
-| 4 | A pattern overlaps too much to count exactly |
+| 4 | A prize has too many shapes, or overlaps too much to count exactly |
 
 ## What it can't do
 It never estimates. A dozen 90-ball tickets take a few seconds at most for `line`, `two-lines`,
 `house` and `corners`, but some patterns overlap too much to count in the 4,000 MB that `--memory`
 allows by default. On 75-ball cards, `house` and `corners` work for a dozen, `line` for about ten and
 **`any-line` for only about four**. On 90-ball tickets, `any-line` works for about eight. A
-count that only just fits can take most of a minute. `--memory` doesn't cover planning the count,
-which can take a few hundred MB if each card has over a hundred ways to win.
+count that only just fits can take most of a minute.
+
+**A prize's shapes times the number of cards can be at most 6500,** which is 541 shapes for a dozen
+cards. Any more is refused before anything is counted, and `--memory` doesn't lift this limit. It
+applies to standard patterns too, but not to one that no game uses. `two-lines`, for example, has a
+shape for each pair of rows. A prize within the limit may still overlap too much. `--memory` doesn't
+cover planning its count, which near the limit can take a few minutes and over 1,000 MB.
 
 A program of 60 games takes a second or two to arrange, and one of 250 about a minute.
 

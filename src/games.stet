@@ -1,5 +1,5 @@
 // Reads the patterns and the games from the host's file.
-import ./cards { Grid, Shape, Standard, WinningSet, are_sets_for, winning_sets }
+import ./cards { Grid, Shape, Standard, WinningSet, are_sets_for, max_sets, winning_sets }
 import ./room { Room }
 import ./schedule { Kind }
 import ./sections { Keyword, Mistake, Row, Section }
@@ -10,10 +10,18 @@ type Pattern { meaning: Text, shapes: List<Shape> }
 // A pattern as it's played on the room's cards.
 pub data Prize { name: Text, meaning: Text, sets: List<WinningSet> }
 
+// There would be too many winning sets to plan the prize's count.
+pub data TooManyShapes { line: Int, name: Text, shapes: Size, cards: Size }
+
 // One run of calls, which goes on until its last prize is won. The others may be won in any order.
 pub type Game { pub readonly prizes: List<Prize>, pub readonly kind: Kind }
   // However the balls fall, the last prize isn't won before any of the others.
   claim ends_with_last_prize(@prizes)
+  claim can_be_planned(@prizes)
+
+spec fn can_be_planned(prizes: [Prize]) -> Bool {
+  every prize in prizes { prize.sets.size <= max_sets }
+}
 
 spec fn ends_with_last_prize(prizes: [Prize]) -> Bool {
   prizes.last() is some(last) and every prize in prizes { never_comes_before(last, prize) }
@@ -156,6 +164,7 @@ fn read_game(section: Section, kind: Kind, patterns: Map<Text, Pattern>, room: R
 
 fn Game.new(take prizes: List<Prize>, kind: Kind, section: Section) -> Game {
   require not prizes.is_empty()
+  proved require can_be_planned(prizes)
 
   // The prizes stay as they were listed, and are refused only if the last could really come early.
   claim if ends_with_last_prize(old prizes) {
@@ -175,8 +184,17 @@ fn Game.new(take prizes: List<Prize>, kind: Kind, section: Section) -> Game {
 }
 
 fn read_prize(name: Str, section: Section, patterns: Map<Text, Pattern>, room: Room) -> Prize {
+  // Only a prize that's over the limit is refused for its size.
+  claim (fails TooManyShapes)
+    == (patterns.get(name) is some(named) and named.shapes.size * room.cards.size > 6500)
+
   pattern = patterns.get(name)
     else fail section.mistake("\"{name}\" isn't one of {patterns.keys().join(", ")}")
+  (shapes, cards) = (pattern.shapes.size, room.cards.size)
+  if shapes * cards > max_sets {
+    fail TooManyShapes { line: section.line, name, shapes, cards }
+  }
+
   sets = winning_sets(room.cards, pattern.shapes)
   if sets.is_empty() {
     fail section.mistake("\"{name}\" can't be won on these cards")

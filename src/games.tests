@@ -5,7 +5,10 @@ fn games_on_one_card(text: Str) -> List<Game> {
 }
 
 fn refusal(text: Str) -> Text {
-  _ = games_on_one_card(text) catch mistake { return "{mistake.line else 0}: {mistake.message}" }
+  _ = games_on_one_card(text) catch Mistake(mistake) {
+    return "{mistake.line else 0}: {mistake.message}"
+  }
+
   "accepted"
 }
 
@@ -90,4 +93,21 @@ test "two lines can't be won on a card with one row" {
     message: "\"two-lines\" can't be won on these cards",
     ..,
   }
+}
+
+fn games_with_shapes(line: Str, shapes: Size, cards: Size) -> List<Game> {
+  drawings = List.filled(shapes, "x.\n").join("or\n")
+  file = sections.split("game house\n{line}\npattern p\n{drawings}{"card\n1 2\n".repeat(cards)}")
+  read(file, room.read(file))
+}
+
+test "a prize's shapes times the cards can be 6500, but no more" {
+  (most, cards) = each((6500, 1), (1300, 5), (541, 12))
+  line = each("game p", "once p, house", "finale p")
+  expect games_with_shapes(line, most, cards)[1].prizes[0].sets.size == most * cards
+  expect games_with_shapes(line, most + 1, cards) fails TooManyShapes { line: 2, name: "p", .. }
+}
+
+test "a pattern that no game uses can have any number of shapes" {
+  expect games_with_shapes("game line", 542, 12).size == 2
 }

@@ -2,8 +2,10 @@
 import cli
 import io
 import system
+import ./cards { max_sets }
 import ./counting { Megabytes, usual_memory }
 import ./evening { TangledPrize }
+import ./games { TooManyShapes }
 import ./report { Notation, Style }
 import ./sections { Mistake }
 
@@ -44,6 +46,12 @@ fn tangled_message(name: Str, memory: Megabytes) -> Text {
     + "Use fewer cards or shapes, or raise --memory"
 }
 
+fn too_many_shapes_message(prize: TooManyShapes) -> Text {
+  "line {prize.line}: \"{prize.name}\" has too many shapes. "
+    + "A prize's shapes times the number of cards can be at most {max_sets}, "
+    + "and this is {prize.shapes} times {prize.cards}. Use fewer cards or shapes"
+}
+
 fn main() -> u8 {
   options = cli.read<Options>("bingo") catch e { return cli.report(e) }
   style = Style { notation: options.notation(), is_brief: options.brief }
@@ -53,6 +61,7 @@ fn main() -> u8 {
       Mistake { line: some(line), message } => stop(:bad_input, "line {line}: {message}")
       Mistake { line: none, message } => stop(:bad_input, message)
       TangledPrize { name } => stop(:too_tangled, tangled_message(name, options.memory))
+      TooManyShapes(prize) => stop(:too_tangled, too_many_shapes_message(prize))
     }
   }
 

@@ -1086,3 +1086,10 @@ test "a prize with too many shapes for its cards is refused, whatever the memory
       == CommandResult { exit_code: 4, stderr: message }
   })
 }
+
+test "tall cards can play a prize with few shapes" with scenarios {
+  input = "pace 10s\ntime 15m\nchance 95%\ngame house\n{tall_cards(34)}"
+  with_tool(() => {
+    expect run_command("--brief", input: input).stdout.contains("Program: 1 game in 0:15:00")
+  })
+}
