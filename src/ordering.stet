@@ -44,6 +44,9 @@ fn best_plan(needed: [Needed], sets: [WinningSet]) -> Plan {
   var by_length = List.filled_by(needed.size + 1, _ => List<Plan>())
   by_length[0].push(Plan {})
   for length in 0..needed.size {
+    // However many sets there are, the search holds only a few plans of each length.
+    invariant every plans in by_length { plans.size <= 200 }
+
     for plan in most_promising(replace(edit by_length[length], [])) {
       for position, set in sets {
         if plan.decided.has_all(set.numbers) { continue }
