@@ -137,7 +137,8 @@ count that only just fits can take most of a minute.
 cards. Any more is refused before anything is counted, and `--memory` doesn't lift this limit. It
 applies to standard patterns too, but not to one that no game uses. `two-lines`, for example, has a
 shape for each pair of rows. A prize within the limit may still overlap too much. `--memory` doesn't
-cover planning its count, which near the limit can take a few minutes and over 1,000 MB.
+cover planning its count, which takes under 100 MB. But near the limit, planning takes minutes: about
+four for 541 shapes of eleven squares on a dozen tickets, and over nine for 6,500 of forty on one card.
 
 A program of 60 games takes a second or two to arrange, and one of 250 about a minute.
 

@@ -9,6 +9,10 @@ import ./groups { Group }
 // A wider beam did little better on a dozen real tickets.
 const beam_width = 20
 
+// When this many plans have one length, those outside the beam are dropped. They could never get
+// back into it, since later plans only add to their rivals.
+const max_waiting = 10 * beam_width
+
 // A group that some set needs, in the form that's quickest for the search.
 type Needed { numbers: BitSet, needed_by: BitSet }
 
@@ -21,7 +25,7 @@ type Plan {
 }
 
 pub fn cheap_order(groups: [Group], sets: [WinningSet]) -> List<Group> {
-  // With more sets, the search could fill the machine, since --memory doesn't cover it.
+  // The search grows with the number of sets, and --memory doesn't cover it.
   proved require sets.size <= 6500
   claim is_permutation(result, groups)
 
@@ -51,7 +55,9 @@ fn best_plan(needed: [Needed], sets: [WinningSet]) -> Plan {
       for position, set in sets {
         if plan.decided.has_all(set.numbers) { continue }
         longer = plan.finishing(position, needed, sets)
-        by_length[longer.order.size].push(longer)
+        edit waiting = by_length[longer.order.size]
+        if waiting.size == max_waiting { waiting = most_promising(replace(edit waiting, [])) }
+        waiting.push(longer)
       }
     }
   }
@@ -63,6 +69,8 @@ fn Plan.step_work(self) -> F64 { F64(2).powi(@open.count()) }
 
 // A plan is judged by its work so far, and by a few more steps like its last.
 fn most_promising(take plans: List<Plan>) -> List<Plan> {
+  claim result.size <= beam_width
+
   plans.sort_by(plan => plan.work + 4.0 * plan.step_work())
   var seen = Set<List<u64>>()
   plans.retain(plan => seen.size < beam_width and seen.add(plan.decided.key()))
