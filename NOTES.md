@@ -1,11 +1,11 @@
 # Notes
 
 ## Open questions about the spec
-1. `--whole` asks for the nearest whole percentage, but that would break rule 6 for some chances. The
-   rule is kept, so those show as <1%, >99% or, under "No program", a bound such as <95%. Is that
-   easy enough to sign?
-2. If the required chance has decimals, so does that last bound: 66.666…% against a required 66.67%
-   shows as <66.67%, since 67% and <67% could both pass for enough. Would 66% be better?
+1. A top row is still lost if punctuation joins it to the name on every card, as in
+   `card Morag:4 10 27 57 67` or `card 4 10 27 57 67, Morag`. Should those be refused too? That would
+   also refuse some names that work today.
+2. A prize just within the limit of 6500 takes little memory to plan, but can take many minutes, and
+   then be refused as overlapping too much. Should the limit be lower?
 
 ## Rules that must always hold
 1. The odds are exact for our own cards. Cards that share numbers are never treated as independent.
@@ -64,7 +64,8 @@
 - A game that's listed twice gets two turns in each round. Under "No time for" and "No program" it's
   named once, where it was first listed. Two games are the same if they list the same prizes in the
   same order.
-- All cards are the same size, and no number is on a card twice. Two cards may be identical.
+- All cards are the same size, and no number is on a card twice. Two cards may be identical,
+  though copies can make a prize overlap too much to count.
 - A card's name is only a label for the host. When it's searched for a row, a square is `*` or any
   number from 1 to 90, even with a smaller bag. A `#` starts a new word, so `card 4 10 27 57 67#1`
   is refused, and `#4` isn't a square.

@@ -123,7 +123,7 @@ then goes where the halves' average lengths are most nearly equal. A program of 
 | 0 | A program is offered |
 | 1 | The finale doesn't fit alone or, with no finale, no game does. The odds are still printed |
 | 2 | A mistake in the file or the options |
-| 3 | The output couldn't be written |
+| 3 | The report couldn't be written |
 | 4 | A prize has too many shapes, or overlaps too much to count exactly |
 
 ## What it can't do
@@ -155,6 +155,8 @@ bag. They hold with any options, but don't rule out a crash.
   of a win by now and of a shared prize are what a look at every possible draw would give. A prize
   is shared only if two or more cards win on the same call. (src/winning.stet defines these.)
 - The report's first line is about the same room as the odds.
+- No count is planned for a prize whose shapes times the cards is over 6500, and only such a prize is
+  refused as having too many shapes.
 
 **Proved about the program:**
 - However the balls fall, all of a game's prizes have been won by the call that wins its last one.
@@ -189,14 +191,17 @@ the digits of your required chance, in a heading or in a `--whole` bound such as
 - Reading the file: that the cards, drawn patterns, kinds of game and settings are the ones you
   typed, that a good file is accepted, and that a bad setting or a second finale is refused. So are
   the standard patterns' shapes, and which prizes a refusal names.
+- The rules under "Cards, names and comments", including that a comment never hides what follows a
+  line break.
 - Putting the report together: which number and which game's name go where, the first line's two
   numbers, the digits of a fraction, the rounding of times, the times of day, the interval's row,
   the earliest, latest and average calls, the bars and the exit codes.
 - That `--whole` changes nothing in the report but its chances, and is refused with `--exact`.
 - That the games take turns in the order listed, that prizes are reported in the order first named,
   and which games are named under "No time for" and "No program".
-- That a dozen tickets can be counted in the memory allowed, for a few deals. The times and limits
-  above were measured by hand.
+- That a dozen tickets can be counted in the memory allowed, for a few deals, and that too many
+  shapes are refused promptly. slow/planning.sh measures the memory that planning takes. The other
+  times and limits above were measured by hand.
 
 The `--exact` and `--whole` reports, apart from their bars, are compared with small rooms in which
 every order of the balls is played. For a dozen tickets, each call's odds, including "Shared if won
