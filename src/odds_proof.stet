@@ -77,7 +77,6 @@ proof fn one_more_call(
 
   prove orders_per_draw(balls, call) == orders * call
   prove orders_per_draw(balls, call - 1) == orders * (balls - call + 1)
-  prove every earlier in 0..call { (first + [first_now])[..earlier + 1] == first[..earlier + 1] }
 }
 
 proof fn all_orders(balls: Int, calls: Int) {

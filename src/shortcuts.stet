@@ -129,7 +129,6 @@ pub proof fn whole_group(
     spec others = group[1..]
     spec left = surviving(live, ball)
     filter_same(live, set => not set.numbers.has(first), set => not set.numbers.has(ball))
-    filter_all(left, set => not set.numbers.has(ball))
     whole_group(question, live, counts, others, ball, rest, calls - 1)
     whole_group(question, left, counts, others, ball, rest, calls)
     one_more_ball(question, left, counts, others.size, group.size, rest, calls)
