@@ -1,26 +1,16 @@
 // These tests run the real main on a simulated machine.
 import server/scenarios { CommandResult, run_command, start_command }
+import ./command/inputs {
+  friday, on_three_tickets, one_card, saturday, tall_cards, three_tickets, tiny,
+}
 
-// It's small enough to work out by hand. The cards tie when 2 is the last of 1, 2 and 3.
-const tiny = """
-  balls 4
-  card Morag
-    1 2
-  card Hamish
-    2 3
-  game house
-  pace 10s
-  gap 1m
-  time 2m10s
-  chance 90%
-
-  """
-
-const friday: Str = embed "../examples/friday.txt"
-const saturday: Str = embed "../examples/saturday.txt"
-
-fn with_tool(scene: fn()) {
+pub fn with_tool(scene: fn()) {
   scenarios.run(main, autostart: false, files: [("tiny", tiny)], scene)
+}
+
+// What the command does with a mistake in the file or the options.
+pub fn bad_input(message: Str) -> CommandResult {
+  CommandResult { exit_code: 2, stderr: "bingo: {message}\n" }
 }
 
 test "the whole report" with scenarios {
@@ -186,9 +176,6 @@ test "a game lasts until its last prize, and one that's left out is named" with 
   })
 }
 
-// One card, and the pattern "one" for its first number. It needs games, a time and a chance.
-const one_card = "balls 4\npace 10s\npattern one\nx .\ncard\n1 2\n"
-
 test "one card's whole report" with scenarios {
   expected = """
     Room: 1 card, 4 balls
@@ -245,38 +232,6 @@ test "a game that's listed twice has one row when no game fits" with scenarios {
 
       """)
   })
-}
-
-fn refusal(message: Str) -> CommandResult {
-  CommandResult { exit_code: 2, stderr: "bingo: {message}\n" }
-}
-
-const three_tickets = """
-  card
-     4 10 27 57 67
-     5 11 33 42 69
-     8 12 59 74 88
-  card
-    23 32 49 66 84
-     6 12 26 69 71
-     7 29 36 57 79
-  card
-     6 11 50 60 70
-    14 35 45 57 89
-     7 19 25 63 79
-  """
-
-// The game goes on line 6.
-fn on_three_tickets(game: Str) -> Text {
-  """
-    pace 12s
-    check 45s
-    gap 120s
-    time 3600s
-    chance 95%
-    game {game}
-    {three_tickets}
-    """
 }
 
 test "corners can be played ahead of a line and a house" with scenarios {
@@ -374,19 +329,19 @@ test "the same prizes in another order are another game" with scenarios {
 test "a game is refused if its last prize could be won before another" with scenarios {
   with_tool(() => {
     expect run_command("", input: on_three_tickets("house, line, two-lines"))
-      == refusal("line 6: \"two-lines\" could be won before \"house\"")
+      == bad_input("line 6: \"two-lines\" could be won before \"house\"")
     expect run_command("", input: on_three_tickets("line, corners"))
-      == refusal("line 6: \"corners\" could be won before \"line\"")
+      == bad_input("line 6: \"corners\" could be won before \"line\"")
   })
 }
 
 test "bad input is refused" with scenarios {
   with_tool(() => {
-    expect run_command("x") == refusal("\"x\": no such file or folder")
-    expect run_command("", input: "") == refusal("there are no cards")
-    expect run_command("", input: "card\n7 7") == refusal("line 2: 7 is on this card twice")
+    expect run_command("x") == bad_input("\"x\": no such file or folder")
+    expect run_command("", input: "") == bad_input("there are no cards")
+    expect run_command("", input: "card\n7 7") == bad_input("line 2: 7 is on this card twice")
     scenarios.write_file("binary", [0xff])
-    expect run_command("binary") == refusal("the input isn't UTF-8 text")
+    expect run_command("binary") == bad_input("the input isn't UTF-8 text")
   })
 }
 
@@ -429,7 +384,7 @@ test "with a start, each game is over by a time of day, and no other time change
 test "a start with one digit for the hour is refused" with scenarios {
   with_tool(() => {
     expect run_command("", input: one_card + "start 7:30\ngame house\ntime 60s\nchance 95%")
-      == refusal(
+      == bad_input(
         "line 7: start has to be a time of day from 00:00 to 23:59, "
           + "with two digits on each side, such as 19:30"
       )
@@ -495,7 +450,7 @@ test "a finale that just misses the required chance isn't shown as meeting it" w
 test "a second finale is refused" with scenarios {
   with_tool(() => {
     expect run_command("", input: one_card + "finale house\nfinale line\ntime 60s\nchance 95%")
-      == refusal("line 8: finale is given twice")
+      == bad_input("line 8: finale is given twice")
   })
 }
 
@@ -948,7 +903,7 @@ test "--whole doesn't show a long shot as impossible, or a near thing as certain
 test "--whole with --exact is refused" with scenarios {
   with_tool(() => {
     expect run_command(each("--whole --exact", "--exact --brief --whole"), input: tiny)
-      == refusal("--whole can't be used with --exact (see --help)")
+      == bad_input("--whole can't be used with --exact (see --help)")
   })
 }
 
@@ -968,7 +923,7 @@ test "tickets whose blanks are typed as * are refused" with scenarios {
     7 19 25 * * * 63 79 *
     """)
   with_tool(() => {
-    expect run_command("--brief", input: input) == refusal(
+    expect run_command("--brief", input: input) == bad_input(
       "line 7: this card looks like a ticket with * for its blanks. "
         + "Leave out the blanks, since * is a free square"
     )
@@ -978,7 +933,7 @@ test "tickets whose blanks are typed as * are refused" with scenarios {
 test "the message for a bad square doesn't lead to typing blanks as *" with scenarios {
   input = on_three_tickets("line").replace("4 10 27 57 67", "4 10 27 - - 57 67 - -")
   with_tool(() => {
-    expect run_command("", input: input) == refusal(
+    expect run_command("", input: input) == bad_input(
       "line 8: \"-\" isn't a number from 1 to 90, or * for a free square. Leave out the blanks"
     )
   })
@@ -988,8 +943,9 @@ test "a top row that's typed between `card` and the name is refused" with scenar
   input = on_three_tickets("house")
     .replace(three_tickets, "card 4 10 27 57 67 Morag\n5 11 33 42 69\n8 12 59 74 88")
   with_tool(() => {
-    expect run_command("", input: input)
-      == refusal("line 7: this card's name has a row of numbers. Put each row on a line of its own")
+    expect run_command("", input: input) == bad_input(
+      "line 7: this card's name has a row of numbers. Put each row on a line of its own"
+    )
   })
 }
 
@@ -1036,21 +992,23 @@ test "a top row after a card's number is refused" with scenarios {
   input = on_three_tickets("house")
     .replace(three_tickets, "card #1 4 10 27 57 67\n5 11 33 42 69\n8 12 59 74 88")
   with_tool(() => {
-    expect run_command("", input: input)
-      == refusal("line 7: this card's name has a row of numbers. Put each row on a line of its own")
+    expect run_command("", input: input) == bad_input(
+      "line 7: this card's name has a row of numbers. Put each row on a line of its own"
+    )
   })
 }
 
 test "a pattern whose name would read as two games is refused" with scenarios {
   input = "game top; left\npattern top; left\nx .\n{one_card}time 60s\nchance 95%"
   with_tool(() => {
-    expect run_command("", input: input)
-      == refusal("line 2: a pattern needs a name, with no commas, semicolons or control characters")
+    expect run_command("", input: input) == bad_input(
+      "line 2: a pattern needs a name, with no commas, semicolons or control characters"
+    )
   })
 }
 
 fn stray_break_on(line: Int) -> CommandResult {
-  refusal("line {line}: this line has a stray line break. Delete it, and start a new line there")
+  bad_input("line {line}: this line has a stray line break. Delete it, and start a new line there")
 }
 
 test "a comment doesn't swallow the finale" with scenarios {
@@ -1065,15 +1023,6 @@ test "a lone carriage return doesn't join a card's rows" with scenarios {
   with_tool(() => {
     expect run_command("--brief", input: input) == stray_break_on(2)
   })
-}
-
-// A dozen cards, each a column of numbers that overlaps the next.
-fn tall_cards(rows: Size) -> Text {
-  List
-    .filled_by(12, card => {
-      "card P{card}\n{List.filled_by(rows, row => "{5 * card + row + 1}\n").join("")}"
-    })
-    .join("")
 }
 
 test "a prize with too many shapes for its cards is refused, whatever the memory" with scenarios {
