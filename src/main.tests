@@ -1,7 +1,7 @@
 // These tests run the real main on a simulated machine.
 import server/scenarios { CommandResult, run_command, start_command }
 import ./command/inputs {
-  friday, on_three_tickets, one_card, saturday, tall_cards, three_tickets, tiny,
+  friday, on_three_tickets, one_card, saturday, tall_cards, three_balls, three_tickets, tiny,
 }
 
 pub fn with_tool(scene: fn()) {
@@ -147,8 +147,7 @@ test "the time in which nothing fits isn't rounded up to one in which a game doe
 }
 
 test "a game that just misses the required chance isn't shown as meeting it" with scenarios {
-  // The card's one number is among the first two of three balls 66.666…% of the time.
-  input = "balls 3\ncard\n1\ngame house\npace 10s\ntime 20s\nchance 66.67%"
+  input = three_balls + "game house\ntime 20s\nchance 66.67%"
   with_tool(() => {
     expect run_command("", input: input).stdout.ends_with("""
       No program: no game is 66.67% sure to finish in 0:00:20
@@ -435,7 +434,7 @@ test "if the finale doesn't fit alone there's no program, though another game wo
 }
 
 test "a finale that just misses the required chance isn't shown as meeting it" with scenarios {
-  input = "balls 3\ncard\n1\nfinale house\npace 10s\ntime 20.5s\nchance 66.67%"
+  input = three_balls + "finale house\ntime 20.5s\nchance 66.67%"
   with_tool(() => {
     expect run_command("", input: input).stdout.ends_with("""
       No program: the finale isn't 66.67% sure to finish in 0:00:20
@@ -455,25 +454,6 @@ test "a second finale is refused" with scenarios {
 }
 
 test "an evening with a start, a special, an interval and a finale" with scenarios {
-  input = """
-    balls 90
-    pace 12s
-    check 45s
-    gap 120s
-    time 7200s
-    chance 95%
-    start 19:30
-    interval 900s
-    game corners
-    game line
-    once letter T
-    finale line, two-lines, house
-    pattern letter T
-    x x x x x
-    . . x . .
-    . . x . .
-    {three_tickets}
-    """
   expected = """
     Room: 3 cards, 90 balls
 
@@ -511,27 +491,14 @@ test "an evening with a start, a special, an interval and a finale" with scenari
 
     """
   with_tool(() => {
-    expect run_command("--brief", input: input) == CommandResult { stdout: expected }
+    expect run_command("--brief", input: saturday) == CommandResult { stdout: expected }
   })
 }
 
 test "the finale's prize is reported where it's listed, and the chance includes the interval"
     with scenarios {
-  input = """
-    balls 4
-    pace 10s
-    check 5s
-    gap 10s
-    time 150s
-    chance 50%
-    interval 30s
-    finale house
-    game one
-    pattern one
-    x .
-    card P0
-    1 2
-    """
+  input =
+    one_card + "check 5s\ngap 10s\ntime 150s\nchance 50%\ninterval 30s\n" + "finale house\ngame one"
   expected = """
     Room: 1 card, 4 balls
 
@@ -559,21 +526,9 @@ test "the finale's prize is reported where it's listed, and the chance includes 
 }
 
 test "three once lines, a tie for the interval and an evening that passes midnight" with scenarios {
-  input = """
-    balls 4
-    pace 10s
-    check 0s
-    gap 20s
-    time 600s
-    chance 100%
-    start 23:58
-    interval 60s
-    once house
-    once house
-    once house
-    card P0
-    1 2
-    """
+  input = one_card
+    + "check 0s\ngap 20s\ntime 600s\nchance 100%\nstart 23:58\ninterval 60s\n"
+    + "once house\n".repeat(3)
   expected = """
     Room: 1 card, 4 balls
 
@@ -649,22 +604,9 @@ test "the interval divides the time, and not the number of games" with scenarios
 
 test "a program of one game has no interval, and the finale's prizes are never left out"
     with scenarios {
-  input = """
-    balls 4
-    pace 10s
-    check 0s
-    gap 0s
-    time 100s
-    chance 100%
-    interval 60s
-    game one
-    once house
-    finale house
-    pattern one
-    x .
-    card P0
-    1 2
-    """
+  input = one_card
+    + "check 0s\ngap 0s\ntime 100s\nchance 100%\ninterval 60s\n"
+    + "game one\nonce house\nfinale house"
   expected = """
     Room: 1 card, 4 balls
 
@@ -691,25 +633,7 @@ test "a program of one game has no interval, and the finale's prizes are never l
 }
 
 test "--whole rounds a whole evening's chances, with the options in any order" with scenarios {
-  input = """
-    balls 90
-    pace 12s
-    check 45s
-    gap 120s
-    time 6900s
-    chance 95%
-    start 19:30
-    interval 900s
-    game corners
-    game line
-    once letter T
-    finale line, two-lines, house
-    pattern letter T
-    x x x x x
-    . . x . .
-    . . x . .
-    {three_tickets}
-    """
+  input = saturday.replace("time 2h", "time 1h55m")
   expected = """
     Room: 3 cards, 90 balls
 
@@ -801,7 +725,7 @@ test "--whole rounds each chance in a table by itself" with scenarios {
 }
 
 test "--whole rounds a half up, and leaves the required chance as it is" with scenarios {
-  input = "balls 8\npace 10s\ntime 70s\nchance 62.50%\ngame one\npattern one\nx .\ncard\n1 2"
+  input = one_card.replace("balls 4", "balls 8") + "game one\ntime 70s\nchance 62.50%"
   expected = """
     Room: 1 card, 8 balls
 
@@ -881,8 +805,7 @@ test "--whole rounds the chances under \"No program\"" with scenarios {
 
 test "--whole doesn't show a game or a finale that just misses as meeting the chance"
     with scenarios {
-  // The card's one number is among the first two of three balls 66.666…% of the time.
-  input = "balls 3\ncard\n1\n{each("game", "finale")} house\npace 10s\ntime 20s\n"
+  input = three_balls + "{each("game", "finale")} house\ntime 20s\n"
   (required, shown) = each(("67%", "<67%"), ("66.67%", "<66.67%"), ("67.01%", "67%"))
   with_tool(() => {
     result = run_command("--whole", input: "{input}chance {required}")

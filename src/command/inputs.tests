@@ -21,6 +21,10 @@ pub const saturday: Str = embed "../../examples/saturday.txt"
 // One card, and the pattern "one" for its first number. It needs games, a time and a chance.
 pub const one_card = "balls 4\npace 10s\npattern one\nx .\ncard\n1 2\n"
 
+// The card's one number is called within 20s 66.666…% of the time. It needs games, a time and a
+// chance.
+pub const three_balls = "balls 3\npace 10s\ncard\n1\n"
+
 pub const three_tickets = """
   card
      4 10 27 57 67
