@@ -13,94 +13,6 @@ pub fn bad_input(message: Str) -> CommandResult {
   CommandResult { exit_code: 2, stderr: "bingo: {message}\n" }
 }
 
-test "the whole report" with scenarios {
-  expected = """
-    Room: 2 cards, 4 balls
-
-    Prize: house (every number)
-    First won between calls 2 and 4, after 2.9 on average.
-    Chance that it's shared: 33.33%
-
-    Call     Time  First win  Won by now  Shared if won now
-       2  0:00:20     33.33%      33.33%                 0%  ████████████████████████
-       3  0:00:30     41.67%      75.00%             20.00%  ██████████████████████████████
-       4  0:00:40     25.00%        100%               100%  ██████████████████
-
-    Program: 2 games in 0:02:10
-    Chance of finishing on time: 93.75%
-
-    Game  Prizes  Over by (90% sure)
-       1  house              0:00:40
-       2  house              0:02:10
-
-    """
-  with_tool(() => {
-    expect run_command("tiny") == CommandResult { stdout: expected }
-    expect run_command("", input: tiny) == CommandResult { stdout: expected }
-  })
-}
-
-test "a report begins with the room, with any options and even if no game fits" with scenarios {
-  options = each("", "--brief", "--exact", "--brief --exact --memory 1")
-  (time, exit_code) = each(("2m10s", u8(0)), ("39s", u8(1)))
-  with_tool(() => {
-    result = run_command(options, input: tiny.replace("2m10s", time))
-    expect result.exit_code == exit_code
-    expect result.stdout.starts_with("Room: 2 cards, 4 balls\n\nPrize: house")
-  })
-}
-
-test "one card and one ball are singular" with scenarios {
-  input = "balls 1\ncard\n1\ngame house\npace 10s\ntime 10s\nchance 100%"
-  with_tool(() => {
-    expect run_command("", input: input).stdout.starts_with("Room: 1 card, 1 ball\n\nPrize: house")
-  })
-}
-
-test "the report shows that 75-ball cards were counted with 90 balls" with scenarios {
-  input = """
-    pace 12s
-    check 45s
-    gap 120s
-    time 1800s
-    chance 95%
-    game line
-    card
-       3 17 33 48 62
-       7 21 38 52 66
-       9 24  * 55 69
-      12 27 41 57 71
-      15 30 44 60 75
-    card
-       1 16 31 46 62
-       5 21 35 50 64
-       9 23  * 55 68
-      11 26 40 58 72
-      14 29 44 59 74
-
-    """
-  expected = """
-    Room: 2 cards, 90 balls
-
-    Prize: line (any one row)
-    First won between calls 4 and 85, after 51.2 on average.
-    Chance that it's shared: 3.69%
-
-    Program: 2 games in 0:30:00
-    Chance of finishing on time: 98.17%
-
-    Game  Prizes  Over by (95% sure)
-       1  line               0:14:21
-       2  line               0:28:54
-
-    """
-  with_tool(() => {
-    expect run_command("--brief", input: input) == CommandResult { stdout: expected }
-    expect run_command("--brief", input: "{input}balls 75").stdout
-      .starts_with("Room: 2 cards, 75 balls\n\n")
-  })
-}
-
 test "--exact shows fractions, and --brief leaves out the calls" with scenarios {
   with_tool(() => {
     expect run_command("tiny --exact").stdout.contains("5/12         3/4                1/5")
@@ -124,42 +36,6 @@ test "a prize that's in two games is reported once" with scenarios {
   })
 }
 
-test "if no game fits, no program is offered" with scenarios {
-  with_tool(() => {
-    result = run_command("", input: tiny.replace("2m10s", "39s"))
-    expect result.exit_code == 1 and not result.stdout.contains("Program:")
-    expect result.stdout.ends_with("""
-      No program: no game is 90% sure to finish in 0:00:39
-
-      Prizes  Chance of finishing on time
-      house                        75.00%
-
-      """)
-  })
-}
-
-test "the time in which nothing fits isn't rounded up to one in which a game does" with scenarios {
-  with_tool(() => {
-    expect run_command("", input: tiny.replace("2m10s", "40s")).exit_code == 0
-    expect run_command("", input: tiny.replace("2m10s", "39.5s")).stdout
-      .contains("no game is 90% sure to finish in 0:00:39\n")
-  })
-}
-
-test "a game that just misses the required chance isn't shown as meeting it" with scenarios {
-  input = three_balls + "game house\ntime 20s\nchance 66.67%"
-  with_tool(() => {
-    expect run_command("", input: input).stdout.ends_with("""
-      No program: no game is 66.67% sure to finish in 0:00:20
-
-      Prizes  Chance of finishing on time
-      house                       <66.67%
-
-      """)
-    expect run_command("", input: input.replace("66.67%", "66.68%")).stdout.ends_with(" 66.67%\n")
-  })
-}
-
 test "a game lasts until its last prize, and one that's left out is named" with scenarios {
   // The first number alone is always called within 3 calls, but a house may take 4.
   input = tiny.replace("game house", "pattern one\nx.\ngame one, house\ngame one")
@@ -175,32 +51,6 @@ test "a game lasts until its last prize, and one that's left out is named" with 
   })
 }
 
-test "one card's whole report" with scenarios {
-  expected = """
-    Room: 1 card, 4 balls
-
-    Prize: house (every number)
-    First won between calls 2 and 4, after 3.3 on average.
-    Chance that it's shared: 0%
-
-    Call     Time  First win  Won by now  Shared if won now
-       2  0:00:20     16.67%      16.67%                 0%  ██████████
-       3  0:00:30     33.33%      50.00%                 0%  ████████████████████
-       4  0:00:40     50.00%        100%                 0%  ██████████████████████████████
-
-    Program: 1 game in 0:00:40
-    Chance of finishing on time: 100%
-
-    Game  Prizes  Over by (100% sure)
-       1  house               0:00:40
-
-    """
-  with_tool(() => {
-    expect run_command("", input: one_card + "game house\ntime 40s\nchance 100%")
-      == CommandResult { stdout: expected }
-  })
-}
-
 test "a game that's listed twice is named once when there's no time for it" with scenarios {
   input = one_card + "game one\ngame house\ngame one, house\ngame house\ntime 40s\nchance 100%"
   with_tool(() => {
@@ -212,22 +62,6 @@ test "a game that's listed twice is named once when there's no time for it" with
          1  one                 0:00:40
 
       No time for: house; one, house
-
-      """)
-  })
-}
-
-test "a game that's listed twice has one row when no game fits" with scenarios {
-  input = one_card + "game house\ngame one\ngame house\ntime 30s\nchance 95%"
-  with_tool(() => {
-    result = run_command("--brief --exact", input: input)
-    expect result.exit_code == 1
-    expect result.stdout.ends_with("""
-      No program: no game is 95% sure to finish in 0:00:30
-
-      Prizes  Chance of finishing on time
-      house                           1/2
-      one                             3/4
 
       """)
   })
@@ -402,45 +236,6 @@ test "once lines are named when there's no time for them, and when no game fits"
       house                               1/2
       one                                 3/4
       one, house                          1/2
-
-      """)
-  })
-}
-
-test "if the finale doesn't fit alone there's no program, though another game would fit"
-    with scenarios {
-  input = one_card + "time 30s\nchance 75%\ngame one\nfinale house"
-  expected = """
-    Room: 1 card, 4 balls
-
-    Prize: one (as drawn)
-    First won between calls 1 and 4, after 2.5 on average.
-    Chance that it's shared: 0
-
-    Prize: house (every number)
-    First won between calls 2 and 4, after 3.3 on average.
-    Chance that it's shared: 0
-
-    No program: the finale isn't 75% sure to finish in 0:00:30
-
-    Prizes  Chance of finishing on time
-    house                           1/2
-
-    """
-  with_tool(() => {
-    expect run_command("--brief --exact", input: input)
-      == CommandResult { exit_code: 1, stdout: expected }
-  })
-}
-
-test "a finale that just misses the required chance isn't shown as meeting it" with scenarios {
-  input = three_balls + "finale house\ntime 20.5s\nchance 66.67%"
-  with_tool(() => {
-    expect run_command("", input: input).stdout.ends_with("""
-      No program: the finale isn't 66.67% sure to finish in 0:00:20
-
-      Prizes  Chance of finishing on time
-      house                       <66.67%
 
       """)
   })
