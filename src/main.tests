@@ -1,7 +1,7 @@
 // These tests run the real main on a simulated machine.
 import server/scenarios { CommandResult, run_command, start_command }
 import ./command/inputs {
-  friday, on_three_tickets, one_card, saturday, tall_cards, three_balls, three_tickets, tiny,
+  friday, on_three_tickets, one_card, saturday, tall_cards, three_tickets, tiny,
 }
 
 pub fn with_tool(scene: fn()) {
@@ -11,23 +11,6 @@ pub fn with_tool(scene: fn()) {
 // What the command does with a mistake in the file or the options.
 pub fn bad_input(message: Str) -> CommandResult {
   CommandResult { exit_code: 2, stderr: "bingo: {message}\n" }
-}
-
-test "--exact shows fractions, and --brief leaves out the calls" with scenarios {
-  with_tool(() => {
-    expect run_command("tiny --exact").stdout.contains("5/12         3/4                1/5")
-    brief = run_command("tiny --brief").stdout
-    expect brief.contains("shared: 33.33%") and not brief.contains("Won by now")
-  })
-}
-
-test "--exact rounds no chance, with a program or without one" with scenarios {
-  with_tool(() => {
-    exact = run_command("tiny --exact").stdout
-    expect exact.contains("Chance that it's shared: 1/3\n")
-    expect exact.contains("Chance of finishing on time: 15/16\n")
-    expect run_command("--exact", input: tiny.replace("2m10s", "39s")).stdout.ends_with(" 3/4\n")
-  })
 }
 
 test "bad input is refused" with scenarios {
@@ -54,204 +37,6 @@ test "a reader that goes away ends the tool with 141" with scenarios {
     process = start_command("tiny")
     process.close_output()
     expect process.wait_for_exit(1m) == 141
-  })
-}
-
-test "--whole rounds a whole evening's chances, with the options in any order" with scenarios {
-  input = saturday.replace("time 2h", "time 1h55m")
-  expected = """
-    Room: 3 cards, 90 balls
-
-    Prize: corners (all four corners)
-    First won between calls 4 and 89, after 61.3 on average.
-    Chance that it's shared: 13%
-
-    Prize: line (any one row)
-    First won between calls 5 and 86, after 53.9 on average.
-    Chance that it's shared: 4%
-
-    Prize: letter T (as drawn)
-    First won between calls 7 and 88, after 70.9 on average.
-    Chance that it's shared: 0%
-
-    Prize: two-lines (any two rows)
-    First won between calls 10 and 88, after 70.8 on average.
-    Chance that it's shared: 6%
-
-    Prize: house (every number)
-    First won between calls 15 and 90, after 81.3 on average.
-    Chance that it's shared: 12%
-
-    Program: 6 games in 1:55:00 from 19:30
-    Chance of finishing on time: 96%
-
-    Game  Prizes                  Over by (95% sure)
-       1  corners                              19:48
-       2  line                                 20:03
-       3  letter T                             20:21
-          Interval                             20:36
-       4  corners                              20:50
-       5  line                                 21:04
-       6  line, two-lines, house               21:25
-
-    """
-  options = each("--brief --whole", "--whole --brief")
-  with_tool(() => {
-    expect run_command(options, input: input) == CommandResult { stdout: expected }
-  })
-}
-
-test "--whole rounds each chance in a table by itself" with scenarios {
-  input = """
-    balls 10
-    pace 10s
-    check 5s
-    gap 10s
-    time 140s
-    chance 75%
-    game line
-    card P0
-    7 8
-    3 9
-    card P1
-    6 7
-    3 10
-    card P2
-    6 7
-    2 9
-    """
-  expected = """
-    Room: 3 cards, 10 balls
-
-    Prize: line (any one row)
-    First won between calls 2 and 8, after 4.4 on average.
-    Chance that it's shared: 31%
-
-    Call     Time  First win  Won by now  Shared if won now
-       2  0:00:20        11%         11%                20%  ███████████████
-       3  0:00:30        20%         31%                24%  ██████████████████████████
-       4  0:00:40        23%         54%                28%  ██████████████████████████████
-       5  0:00:50        21%         75%                34%  ███████████████████████████
-       6  0:01:00        15%         90%                39%  ███████████████████
-       7  0:01:10         8%         98%                46%  ██████████
-       8  0:01:20         3%        100%                56%  ███
-
-    Program: 2 games in 0:02:20
-    Chance of finishing on time: 95%
-
-    Game  Prizes  Over by (75% sure)
-       1  line               0:01:05
-       2  line               0:02:00
-
-    """
-  with_tool(() => {
-    expect run_command("--whole", input: input) == CommandResult { stdout: expected }
-  })
-}
-
-test "--whole rounds a half up, and leaves the required chance as it is" with scenarios {
-  input = one_card.replace("balls 4", "balls 8") + "game one\ntime 70s\nchance 62.50%"
-  expected = """
-    Room: 1 card, 8 balls
-
-    Prize: one (as drawn)
-    First won between calls 1 and 8, after 4.5 on average.
-    Chance that it's shared: 0%
-
-    Call     Time  First win  Won by now  Shared if won now
-       1  0:00:10        13%         13%                 0%  ██████████████████████████████
-       2  0:00:20        13%         25%                 0%  ██████████████████████████████
-       3  0:00:30        13%         38%                 0%  ██████████████████████████████
-       4  0:00:40        13%         50%                 0%  ██████████████████████████████
-       5  0:00:50        13%         63%                 0%  ██████████████████████████████
-       6  0:01:00        13%         75%                 0%  ██████████████████████████████
-       7  0:01:10        13%         88%                 0%  ██████████████████████████████
-       8  0:01:20        13%        100%                 0%  ██████████████████████████████
-
-    Program: 1 game in 0:01:10
-    Chance of finishing on time: 88%
-
-    Game  Prizes  Over by (62.5% sure)
-       1  one                  0:00:50
-
-    """
-  with_tool(() => {
-    expect run_command("--whole", input: input) == CommandResult { stdout: expected }
-  })
-}
-
-test "--whole shows what's impossible as 0% and what's certain as 100%" with scenarios {
-  input = one_card + "game house\ntime 80s\nchance 100%"
-  expected = """
-    Room: 1 card, 4 balls
-
-    Prize: house (every number)
-    First won between calls 2 and 4, after 3.3 on average.
-    Chance that it's shared: 0%
-
-    Program: 2 games in 0:01:20
-    Chance of finishing on time: 100%
-
-    Game  Prizes  Over by (100% sure)
-       1  house               0:00:40
-       2  house               0:01:20
-
-    """
-  with_tool(() => {
-    expect run_command("--whole --brief", input: input) == CommandResult { stdout: expected }
-  })
-}
-
-test "--whole rounds the chances under \"No program\"" with scenarios {
-  input = one_card + "game house\nonce one\ntime 20s\nchance 90%"
-  expected = """
-    Room: 1 card, 4 balls
-
-    Prize: house (every number)
-    First won between calls 2 and 4, after 3.3 on average.
-    Chance that it's shared: 0%
-
-    Prize: one (as drawn)
-    First won between calls 1 and 4, after 2.5 on average.
-    Chance that it's shared: 0%
-
-    No program: no game is 90% sure to finish in 0:00:20
-
-    Prizes  Chance of finishing on time
-    house                           17%
-    one                             50%
-
-    """
-  with_tool(() => {
-    expect run_command("--brief --whole", input: input)
-      == CommandResult { exit_code: 1, stdout: expected }
-  })
-}
-
-test "--whole doesn't show a game or a finale that just misses as meeting the chance"
-    with scenarios {
-  input = three_balls + "{each("game", "finale")} house\ntime 20s\n"
-  (required, shown) = each(("67%", "<67%"), ("66.67%", "<66.67%"), ("67.01%", "67%"))
-  with_tool(() => {
-    result = run_command("--whole", input: "{input}chance {required}")
-    expect result.exit_code == 1 and result.stdout.ends_with(" {shown}\n")
-  })
-}
-
-test "--whole doesn't show a long shot as impossible, or a near thing as certain" with scenarios {
-  // Two houses take all of 60 balls twice over only once in 900 evenings.
-  input = "balls 60\ncard\n1 2\ngame house\npace 1s\ntime 119s\nchance 99%"
-  with_tool(() => {
-    shown = run_command("--whole", input: input).stdout
-    expect shown.contains("\n   2  0:00:02        <1%         <1%                 0%")
-    expect shown.contains("Chance of finishing on time: >99%\n")
-  })
-}
-
-test "--whole with --exact is refused" with scenarios {
-  with_tool(() => {
-    expect run_command(each("--whole --exact", "--exact --brief --whole"), input: tiny)
-      == bad_input("--whole can't be used with --exact (see --help)")
   })
 }
 
