@@ -1,8 +1,7 @@
-// These tests run the real main on a simulated machine.
+// These tests run the real main on a simulated machine, and try each way that it stops without a
+// report. The other tests of the whole command are in command/, with a file for each topic.
 import server/scenarios { CommandResult, run_command, start_command }
-import ./command/inputs {
-  friday, on_three_tickets, one_card, saturday, tall_cards, three_tickets, tiny,
-}
+import ./command/inputs { friday, tall_cards, tiny }
 
 pub fn with_tool(scene: fn()) {
   scenarios.run(main, autostart: false, files: [("tiny", tiny)], scene)
@@ -32,132 +31,6 @@ test "a prize that can't be counted exactly is refused, and not estimated" with 
   })
 }
 
-test "a reader that goes away ends the tool with 141" with scenarios {
-  with_tool(() => {
-    process = start_command("tiny")
-    process.close_output()
-    expect process.wait_for_exit(1m) == 141
-  })
-}
-
-test "tickets whose blanks are typed as * are refused" with scenarios {
-  input = on_three_tickets("corners").replace(three_tickets, """
-    card P0
-    4 10 27 * * 57 67 * *
-    5 11 * 33 42 * 69 * *
-    8 12 * * * 59 * 74 88
-    card P1
-    * * 23 32 49 * 66 * 84
-    6 12 26 * * * 69 71 *
-    7 * 29 36 * 57 * 79 *
-    card P2
-    6 11 * * * 50 60 70 *
-    * 14 * 35 45 57 * * 89
-    7 19 25 * * * 63 79 *
-    """)
-  with_tool(() => {
-    expect run_command("--brief", input: input) == bad_input(
-      "line 7: this card looks like a ticket with * for its blanks. "
-        + "Leave out the blanks, since * is a free square"
-    )
-  })
-}
-
-test "the message for a bad square doesn't lead to typing blanks as *" with scenarios {
-  input = on_three_tickets("line").replace("4 10 27 57 67", "4 10 27 - - 57 67 - -")
-  with_tool(() => {
-    expect run_command("", input: input) == bad_input(
-      "line 8: \"-\" isn't a number from 1 to 90, or * for a free square. Leave out the blanks"
-    )
-  })
-}
-
-test "a top row that's typed between `card` and the name is refused" with scenarios {
-  input = on_three_tickets("house")
-    .replace(three_tickets, "card 4 10 27 57 67 Morag\n5 11 33 42 69\n8 12 59 74 88")
-  with_tool(() => {
-    expect run_command("", input: input) == bad_input(
-      "line 7: this card's name has a row of numbers. Put each row on a line of its own"
-    )
-  })
-}
-
-test "a # with a digit after it is part of a name, and any other starts a comment" with scenarios {
-  input = """
-    balls 4
-    pace 10s #1 number
-    check 5s
-    gap 0s
-    time 100s
-    chance 95%
-    game Special #1, house #two prizes
-    pattern Special #1
-    x .
-    #1 is my card
-    card #1 # 3 4
-    1 2
-    """
-  expected = """
-    Room: 1 card, 4 balls
-
-    Prize: Special #1 (as drawn)
-    First won between calls 1 and 4, after 2.5 on average.
-    Chance that it's shared: 0
-
-    Prize: house (every number)
-    First won between calls 2 and 4, after 3.3 on average.
-    Chance that it's shared: 0
-
-    Program: 2 games in 0:01:40
-    Chance of finishing on time: 1
-
-    Game  Prizes             Over by (95% sure)
-       1  Special #1, house             0:00:50
-       2  Special #1, house             0:01:40
-
-    """
-  with_tool(() => {
-    expect run_command("--brief --exact", input: input) == CommandResult { stdout: expected }
-  })
-}
-
-test "a top row after a card's number is refused" with scenarios {
-  input = on_three_tickets("house")
-    .replace(three_tickets, "card #1 4 10 27 57 67\n5 11 33 42 69\n8 12 59 74 88")
-  with_tool(() => {
-    expect run_command("", input: input) == bad_input(
-      "line 7: this card's name has a row of numbers. Put each row on a line of its own"
-    )
-  })
-}
-
-test "a pattern whose name would read as two games is refused" with scenarios {
-  input = "game top; left\npattern top; left\nx .\n{one_card}time 60s\nchance 95%"
-  with_tool(() => {
-    expect run_command("", input: input) == bad_input(
-      "line 2: a pattern needs a name, with no commas, semicolons or control characters"
-    )
-  })
-}
-
-fn stray_break_on(line: Int) -> CommandResult {
-  bad_input("line {line}: this line has a stray line break. Delete it, and start a new line there")
-}
-
-test "a comment doesn't swallow the finale" with scenarios {
-  input = saturday.replace("drops out\n", "drops out{each("\r", "\u{2028}")}")
-  with_tool(() => {
-    expect run_command("--brief", input: input) == stray_break_on(13)
-  })
-}
-
-test "a lone carriage return doesn't join a card's rows" with scenarios {
-  input = "card\n1 2\r3 4\ngame line\npace 10s\ntime 1h\nchance 95%"
-  with_tool(() => {
-    expect run_command("--brief", input: input) == stray_break_on(2)
-  })
-}
-
 test "a prize with too many shapes for its cards is refused, whatever the memory" with scenarios {
   input = "balls 90\npace 10s\ncheck 0s\ngap 0s\ntime 600s\nchance 95%\ngame two-lines\n"
   message = "bingo: line 7: \"two-lines\" has too many shapes. A prize's shapes times the number "
@@ -173,5 +46,13 @@ test "tall cards can play a prize with few shapes" with scenarios {
   input = "pace 10s\ntime 15m\nchance 95%\ngame house\n{tall_cards(34)}"
   with_tool(() => {
     expect run_command("--brief", input: input).stdout.contains("Program: 1 game in 0:15:00")
+  })
+}
+
+test "a reader that goes away ends the tool with 141" with scenarios {
+  with_tool(() => {
+    process = start_command("tiny")
+    process.close_output()
+    expect process.wait_for_exit(1m) == 141
   })
 }
