@@ -22,6 +22,14 @@ test "bad input is refused" with scenarios {
   })
 }
 
+test "a thirteenth card is refused" with scenarios {
+  input = "balls 4\npace 10s\ncheck 0s\ngap 0s\ntime 60s\nchance 95%\ngame house\n"
+    + "card\n1 2\n".repeat(13)
+  with_tool(() => {
+    expect run_command("", input: input) == bad_input("line 32: there can be at most 12 cards")
+  })
+}
+
 test "a prize that can't be counted exactly is refused, and not estimated" with scenarios {
   message = "bingo: \"line\" overlaps too much on these cards to count exactly in 1 MB. "
     + "Use fewer cards or shapes, or raise --memory\n"

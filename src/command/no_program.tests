@@ -93,3 +93,23 @@ test "a finale that just misses the required chance isn't shown as meeting it" w
       """)
   })
 }
+
+test "half a second more is no help if a call takes ten" with scenarios {
+  input = three_balls + "check 0s\ngap 0s\ntime 20.5s\nchance 66.67%\ngame house"
+  expected = """
+    Room: 1 card, 3 balls
+
+    Prize: house (every number)
+    First won between calls 1 and 3, after 2.0 on average.
+    Chance that it's shared: 0%
+
+    No program: no game is 66.67% sure to finish in 0:00:20
+
+    Prizes  Chance of finishing on time
+    house                       <66.67%
+
+    """
+  with_tool(() => {
+    expect run_command("--brief", input: input) == CommandResult { exit_code: 1, stdout: expected }
+  })
+}

@@ -217,3 +217,76 @@ test "--whole with --exact is refused" with scenarios {
       == bad_input("--whole can't be used with --exact (see --help)")
   })
 }
+
+test "--whole shows a finale that rounds up to the required chance as less than it" with scenarios {
+  input = "balls 30\npace 1s\ncheck 0s\ngap 0s\ntime 28s\nchance 87%\nfinale house\ncard P0\n1 2"
+  expected = """
+    Room: 1 card, 30 balls
+
+    Prize: house (every number)
+    First won between calls 2 and 30, after 20.7 on average.
+    Chance that it's shared: 0%
+
+    Call     Time  First win  Won by now  Shared if won now
+       2  0:00:02        <1%         <1%                 0%  █
+       3  0:00:03        <1%          1%                 0%  ██
+       4  0:00:04         1%          1%                 0%  ███
+       5  0:00:05         1%          2%                 0%  ████
+       6  0:00:06         1%          3%                 0%  █████
+       7  0:00:07         1%          5%                 0%  ██████
+       8  0:00:08         2%          6%                 0%  ███████
+       9  0:00:09         2%          8%                 0%  ████████
+      10  0:00:10         2%         10%                 0%  █████████
+      11  0:00:11         2%         13%                 0%  ██████████
+      12  0:00:12         3%         15%                 0%  ███████████
+      13  0:00:13         3%         18%                 0%  ████████████
+      14  0:00:14         3%         21%                 0%  █████████████
+      15  0:00:15         3%         24%                 0%  ██████████████
+      16  0:00:16         3%         28%                 0%  ████████████████
+      17  0:00:17         4%         31%                 0%  █████████████████
+      18  0:00:18         4%         35%                 0%  ██████████████████
+      19  0:00:19         4%         39%                 0%  ███████████████████
+      20  0:00:20         4%         44%                 0%  ████████████████████
+      21  0:00:21         5%         48%                 0%  █████████████████████
+      22  0:00:22         5%         53%                 0%  ██████████████████████
+      23  0:00:23         5%         58%                 0%  ███████████████████████
+      24  0:00:24         5%         63%                 0%  ████████████████████████
+      25  0:00:25         6%         69%                 0%  █████████████████████████
+      26  0:00:26         6%         75%                 0%  ██████████████████████████
+      27  0:00:27         6%         81%                 0%  ███████████████████████████
+      28  0:00:28         6%         87%                 0%  ████████████████████████████
+      29  0:00:29         6%         93%                 0%  █████████████████████████████
+      30  0:00:30         7%        100%                 0%  ██████████████████████████████
+
+    No program: the finale isn't 87% sure to finish in 0:00:28
+
+    Prizes  Chance of finishing on time
+    house                          <87%
+
+    """
+  with_tool(() => {
+    expect run_command("--whole", input: input) == CommandResult { exit_code: 1, stdout: expected }
+  })
+}
+
+test "--whole doesn't round a program's chance up to 100%" with scenarios {
+  input = "balls 30\npace 1s\ncheck 0s\ngap 0s\ntime 59s\nchance 99%\ngame house\ncard P0\n1 2"
+  expected = """
+    Room: 1 card, 30 balls
+
+    Prize: house (every number)
+    First won between calls 2 and 30, after 20.7 on average.
+    Chance that it's shared: 0%
+
+    Program: 2 games in 0:00:59
+    Chance of finishing on time: >99%
+
+    Game  Prizes  Over by (99% sure)
+       1  house              0:00:30
+       2  house              0:00:59
+
+    """
+  with_tool(() => {
+    expect run_command("--whole --brief", input: input) == CommandResult { stdout: expected }
+  })
+}

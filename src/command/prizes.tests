@@ -140,3 +140,61 @@ test "the same prizes in another order are another game" with scenarios {
       """)
   })
 }
+
+test "any line counts the diagonals, and the free square in the middle" with scenarios {
+  input = """
+    balls 12
+    pace 10s
+    check 5s
+    gap 20s
+    time 300s
+    chance 90%
+    game any-line, house
+    card P0
+    1 2 3
+    4 * 5
+    6 7 8
+    card P1
+    9 2 10
+    11 * 4
+    8 12 1
+    """
+  expected = """
+    Room: 2 cards, 12 balls
+
+    Prize: any-line (any row, column or diagonal)
+    First won between calls 2 and 8, after 4.0 on average.
+    Chance that it's shared: 659/5544
+
+    Call     Time  First win  Won by now  Shared if won now
+       2  0:00:20       4/33        4/33                  0  ████████████
+       3  0:00:30    169/660      83/220              6/169  ██████████████████████████
+       4  0:00:40   589/1980     334/495             54/589  ██████████████████████████████
+       5  0:00:50   409/1980     349/396             77/409  █████████████████████
+       6  0:01:00     35/396       32/33             79/245  █████████
+       7  0:01:10      5/198     197/198             67/140  ███
+       8  0:01:20      1/198           1                3/5  █
+
+    Prize: house (every number)
+    First won between calls 8 and 12, after 11.1 on average.
+    Chance that it's shared: 1/3
+
+    Call     Time  First win  Won by now  Shared if won now
+       8  0:01:20      2/495       2/495                  0
+       9  0:01:30     16/495        2/55                  0  ██
+      10  0:01:40       8/55        2/11                  0  █████████
+      11  0:01:50      16/33         2/3                  0  ██████████████████████████████
+      12  0:02:00        1/3           1                  1  █████████████████████
+
+    Program: 2 games in 0:05:00
+    Chance of finishing on time: 1
+
+    Game  Prizes           Over by (90% sure)
+       1  any-line, house             0:02:10
+       2  any-line, house             0:04:40
+
+    """
+  with_tool(() => {
+    expect run_command("--exact", input: input) == CommandResult { stdout: expected }
+  })
+}

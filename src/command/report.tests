@@ -116,3 +116,13 @@ test "the report shows that 75-ball cards were counted with 90 balls" with scena
       .starts_with("Room: 2 cards, 75 balls\n\n")
   })
 }
+
+const twins_report: Str = embed "twins_report.txt"
+
+test "two copies of a ticket always share the prize" with scenarios {
+  input = "balls 90\npace 12s\ncheck 0s\ngap 0s\ntime 1080s\nchance 95%\ngame line\n"
+    + "card\n4 10 27 57 67\n5 11 33 42 69\n8 12 59 74 88\n".repeat(2)
+  with_tool(() => {
+    expect run_command("", input: input) == CommandResult { stdout: twins_report }
+  })
+}

@@ -234,3 +234,27 @@ test "a program of one game has no interval, and the finale's prizes are never l
     expect run_command("--brief", input: input) == CommandResult { stdout: expected }
   })
 }
+
+test "an interval of 0s still replaces a gap" with scenarios {
+  input = one_card + "check 0s\ngap 60s\ntime 180s\nchance 100%\ninterval 0s\ngame house"
+  expected = """
+    Room: 1 card, 4 balls
+
+    Prize: house (every number)
+    First won between calls 2 and 4, after 3.3 on average.
+    Chance that it's shared: 0%
+
+    Program: 3 games in 0:03:00
+    Chance of finishing on time: 100%
+
+    Game  Prizes    Over by (100% sure)
+       1  house                 0:00:40
+       2  house                 0:02:20
+          Interval              0:02:20
+       3  house                 0:03:00
+
+    """
+  with_tool(() => {
+    expect run_command("--brief", input: input) == CommandResult { stdout: expected }
+  })
+}

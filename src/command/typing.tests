@@ -1,4 +1,5 @@
-// Slips in typing cards, names and comments, which mustn't change the evening unnoticed.
+// How cards, names, comments and line breaks are typed. A slip mustn't change the evening
+// unnoticed.
 import server/scenarios { CommandResult, run_command }
 import ../main { bad_input, with_tool }
 import ./inputs { on_three_tickets, one_card, saturday, three_tickets }
@@ -118,5 +119,57 @@ test "a lone carriage return doesn't join a card's rows" with scenarios {
   input = "card\n1 2\r3 4\ngame line\npace 10s\ntime 1h\nchance 95%"
   with_tool(() => {
     expect run_command("--brief", input: input) == stray_break_on(2)
+  })
+}
+
+test "a file from Windows is read, with its byte-order mark and CR LF" with scenarios {
+  input = """
+    pace 12s
+    check 45s
+    gap 120s
+    time 3600s
+    chance 95%
+    game ends
+    once corners
+    pattern ends
+    x . . . .
+    x . . . .
+    x . . . .
+    or
+    . . . . x
+    . . . . x
+    . . . . x
+    card P0
+    4 10 27 57 67
+    5 11 33 42 69
+    8 12 59 74 88
+    card P1
+    23 32 49 66 84
+    6 12 26 69 71
+    7 29 36 57 79
+    """
+  expected = """
+    Room: 2 cards, 90 balls
+
+    Prize: ends (any of 2 drawn shapes)
+    First won between calls 3 and 87, after 48.6 on average.
+    Chance that it's shared: 0%
+
+    Prize: corners (all four corners)
+    First won between calls 4 and 89, after 64.7 on average.
+    Chance that it's shared: 0%
+
+    Program: 3 games in 1:00:00
+    Chance of finishing on time: 100%
+
+    Game  Prizes   Over by (95% sure)
+       1  ends                0:15:09
+       2  corners             0:32:42
+       3  ends                0:46:51
+
+    """
+  with_tool(() => {
+    scenarios.write_file("club/evening.txt", "\u{feff}{input}\n".replace("\n", "\r\n"))
+    expect run_command("--brief club/evening.txt") == CommandResult { stdout: expected }
   })
 }
