@@ -1,6 +1,6 @@
 import random
 import ./played { Evening, Line, Pattern, SmallCard }
-import ./sections { Keyword, Mistake }
+import ./sections { Keyword, Mistake, verdict_of }
 
 const every_kind_of_line = """
   balls 9 # few
@@ -269,14 +269,6 @@ test "any other # starts a comment, which changes nothing" {
 
 const line_breaks: List<Text> = ["\r", "\u{b}", "\u{c}", "\u{85}", "\u{2028}", "\u{2029}"]
 
-fn outcome(input: Str) -> Text {
-  _ = work_out(input, Style {}) catch Mistake { line, message } {
-    return "{line else 0}: {message}"
-  }
-
-  "accepted"
-}
-
 test "no kind of line break hides a line or joins two, wherever it is" {
   lines = every_kind_of_line.lines()
   line = each(1..lines.size)
@@ -284,7 +276,8 @@ test "no kind of line break hides a line or joins two, wherever it is" {
   line_break = line_breaks[each(0..line_breaks.size)]
   gap = each("", " ", "\r", "# ")
   input = "{lines[..line].join("\n")}{comment}{line_break}{gap}{lines[line..].join("\n")}"
-  expect outcome(input).starts_with("{line}: this line has a stray line break")
+  verdict = verdict_of(() => { _ = work_out(input, Style {}) })
+  expect verdict.starts_with("{line}: this line has a stray line break")
 }
 
 test "a line break with nothing on one side of it changes nothing" {

@@ -1,15 +1,13 @@
+import ./sections { verdict_of }
+
 // The text starts on line 4.
 fn games_on_one_card(text: Str) -> List<Game> {
   file = sections.split("card\n1 2 3\n4 * 6\n{text}")
   read(file, room.read(file))
 }
 
-fn refusal(text: Str) -> Text {
-  _ = games_on_one_card(text) catch Mistake(mistake) {
-    return "{mistake.line else 0}: {mistake.message}"
-  }
-
-  "accepted"
+fn verdict(text: Str) -> Text {
+  verdict_of(() => { _ = games_on_one_card(text) })
 }
 
 test "a game may have several prizes" {
@@ -26,11 +24,11 @@ test "games of every kind are kept in the order listed" {
 
 test "prizes are checked in the same way on every kind of line" {
   prizes = each("", "lines", "line, line", "house, line", "line, house")
-  expect refusal("{each("once", "finale")} {prizes}") == refusal("game {prizes}")
+  expect verdict("{each("once", "finale")} {prizes}") == verdict("game {prizes}")
 }
 
 test "there's only one finale" {
-  expect refusal("finale house\nfinale {each("line", "house")}") == "5: finale is given twice"
+  expect verdict("finale house\nfinale {each("line", "house")}") == "5: finale is given twice"
 }
 
 test "a drawn pattern is won by any of its shapes" {
@@ -41,31 +39,31 @@ test "a drawn pattern is won by any of its shapes" {
 }
 
 test "a pattern that can't be right is refused" {
-  expect refusal("pattern {each("", "a,b", "a;b", "a\u{1b}b")}")
+  expect verdict("pattern {each("", "a,b", "a;b", "a\u{1b}b")}")
     == "4: a pattern needs a name, with no commas, semicolons or control characters"
-  expect refusal("pattern line") == "4: there's already a pattern called \"line\""
-  expect refusal("pattern p\n{each("", "xxx", "xxx\nxxx\nor")}")
+  expect verdict("pattern line") == "4: there's already a pattern called \"line\""
+  expect verdict("pattern p\n{each("", "xxx", "xxx\nxxx\nor")}")
     == "4: each shape needs 2 rows, like the cards"
-  expect refusal("pattern p\nxxx\n{each("xx", "x-x")}") == "6: this row needs 3 marks, each x or ."
+  expect verdict("pattern p\nxxx\n{each("xx", "x-x")}") == "6: this row needs 3 marks, each x or ."
 }
 
 test "a game that can't be played is refused" {
-  expect refusal("") == "0: there are no games, such as \"game line\""
-  expect refusal("game lines")
+  expect verdict("") == "0: there are no games, such as \"game line\""
+  expect verdict("game lines")
     == "4: \"lines\" isn't one of line, two-lines, house, corners, any-line"
-  expect refusal("game") == "4: \"\" isn't one of line, two-lines, house, corners, any-line"
-  expect refusal("game line, line") == "4: \"line\" is in this game twice"
-  expect refusal("game line, corners, line, house") == "4: \"line\" is in this game twice"
-  expect refusal("game house, line, house") == "4: \"house\" is in this game twice"
-  expect refusal("game house, line") == "4: \"line\" could be won before \"house\""
-  expect refusal("game p\npattern p\n...\n{each("...", ".x.")}")
+  expect verdict("game") == "4: \"\" isn't one of line, two-lines, house, corners, any-line"
+  expect verdict("game line, line") == "4: \"line\" is in this game twice"
+  expect verdict("game line, corners, line, house") == "4: \"line\" is in this game twice"
+  expect verdict("game house, line, house") == "4: \"house\" is in this game twice"
+  expect verdict("game house, line") == "4: \"line\" could be won before \"house\""
+  expect verdict("game p\npattern p\n...\n{each("...", ".x.")}")
     == "4: \"p\" would be won before the first call"
 }
 
 test "a prize is refused if even one of its shapes could come first" {
   // A row would win both, but a column wins only any-line.
-  expect refusal("game line, any-line") == "4: \"any-line\" could be won before \"line\""
-  expect refusal("game any-line, line") == "accepted"
+  expect verdict("game line, any-line") == "4: \"any-line\" could be won before \"line\""
+  expect verdict("game any-line, line") == "accepted"
 }
 
 test "the prizes before the last may be listed in any order" {
@@ -75,7 +73,7 @@ test "the prizes before the last may be listed in any order" {
 
 test "the last prize may be won on the same call as another" {
   // This card has only two rows.
-  expect refusal("game {each("house, line, two-lines", "two-lines, line, house")}") == "accepted"
+  expect verdict("game {each("house, line, two-lines", "two-lines, line, house")}") == "accepted"
 }
 
 test "the last prize is compared with all of the others, and the first that it could beat is named" {

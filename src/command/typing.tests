@@ -1,5 +1,4 @@
-// How cards, names, comments and line breaks are typed. A slip mustn't change the evening
-// unnoticed.
+// How cards, names, comments and line breaks are typed, and the slips that are refused.
 import server/scenarios { CommandResult, run_command }
 import ../main { bad_input, with_tool }
 import ./inputs { on_three_tickets, one_card, saturday, three_tickets }
