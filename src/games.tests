@@ -1,3 +1,5 @@
+import ./evening { work_out }
+import ./report { Style, plain_lines }
 import ./sections { verdict_of }
 
 // The text starts on line 4.
@@ -45,6 +47,40 @@ test "a pattern that can't be right is refused" {
   expect verdict("pattern p\n{each("", "xxx", "xxx\nxxx\nor")}")
     == "4: each shape needs 2 rows, like the cards"
   expect verdict("pattern p\nxxx\n{each("xx", "x-x")}") == "6: this row needs 3 marks, each x or ."
+}
+
+// There's time for only the first game.
+fn evening_with_pattern(name: Str, keyword: Str) -> Text {
+  """
+    balls 4
+    pace 10s
+    time 40s
+    chance 100%
+    {keyword} {name}, house
+    once {name}
+    game {name}, line
+    pattern {name}
+    x .
+    card {name}
+    1 2
+    """
+}
+
+test "a pattern's name never changes the games, or how they read under \"No time for\"" {
+  mark = Char(u8(each(0x21..0x7f)))
+  name = "{each("", "Top", "Top ")}{mark}{each("0", "9 left")}"
+  keyword = each("game", "once", "finale")
+  output = work_out(evening_with_pattern(name, keyword), Style {}) catch Mistake(mistake) {
+    expect mark is ',' | ';' and mistake.line == some(8)
+    return
+  }
+
+  usual = work_out(evening_with_pattern("NAME", keyword), Style {})
+  expect plain_lines(output.text) == plain_lines(usual.text.replace("NAME", name))
+
+  (_, some(left_out)) = output.text.cut_text("No time for:") else panic("two games don't fit")
+  expect left_out.split(';').map(game => game.split(',').map(prize => copy prize.trim()))
+    == [[name], [name, "line"]]
 }
 
 test "a game that can't be played is refused" {

@@ -87,14 +87,14 @@ type Short = Int where 0 <= it <= 3000
 type Long = Int where 0 <= it <= 10_000
 
 test "a program holds up when every evening is played out" (
-  kinds: [(Few, Few); 3],
+  sizes: [(Few, Few); 3],
   slower: Short,
   check: Short,
   gap: Short,
   less_time: Long,
   required: Required,
 ) {
-  menu = kinds.map(((numbers, prizes)) => Game { ..samples.game_needing(numbers), prizes })
+  menu = sizes.map(((numbers, prizes)) => Game { ..samples.game_needing(numbers), prizes })
   timing = Timing { pace: 1000 + slower, check: check / 8, gap, available: 10_000 - less_time }
   program = arrange(menu, timing, required)
   games = program?.games else []

@@ -1,4 +1,4 @@
-// Cards and games for the tests of several modules.
+// Cards, games and a file for the tests of several modules.
 import random
 import ./cards { Ball, Card, Grid, winning_sets }
 import ./odds
@@ -23,3 +23,31 @@ pub fn game_needing(numbers: Size) -> Game {
   length = odds.of_prize(4, sets) catch _ { panic("one card is never tangled") }
   Game { name: "{numbers}", prizes: 1, length }
 }
+
+// A small, good file that has every keyword.
+pub const every_kind_of_line = """
+  balls 9 # few
+  card A
+  1 2
+  * 4
+  card
+  2 5
+  6 9
+  pattern p
+  x .
+  . x
+  or
+  .x
+  x.
+  pace 9s
+  check 1m
+  gap 2m
+  interval 1m
+  time 9m
+  chance 90.5%
+  start 23:55
+  game p
+  once house
+  game line, house
+  finale line
+  """

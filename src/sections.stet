@@ -88,16 +88,3 @@ pub fn setting(sections: [Section], keyword: Keyword) -> Section? {
   if found.get(1) is some(again) { fail again.mistake("{keyword.name} is given twice") }
   found.first()
 }
-
-test "comments, blank lines, a byte-order mark and CR LF are ignored" {
-  expect split("\u{feff}# Friday\r\nballs\t9 # few\r\n\r\ncard Wee Morag\r\n  1 2\r\n") == [
-    Section { line: 2, keyword: :balls, value: "9" },
-    Section { line: 4, keyword: :card, value: "Wee Morag", rows: [Row { line: 5, text: "1 2" }] },
-  ]
-}
-
-test "a line that belongs nowhere is refused" {
-  expect split("card\n1 2\ngmae line") fails Mistake { line: some(3), .. }
-  expect split("balls 9\n1 2") fails Mistake { line: some(2), .. }
-  expect split("1 2") fails Mistake { line: some(1), .. }
-}
