@@ -1,7 +1,7 @@
 #!/bin/sh
 # Tests the output and exit codes of the built program, $PROGRAM. It runs in an empty folder.
 set -eu
-examples=$(dirname "$0")/../examples
+. "$(dirname "$0")/inputs.sh"
 
 # Runs a command, saves what it prints in the files out and err, and checks its exit code.
 expect_exit() {
@@ -19,7 +19,7 @@ expect_text() {
   grep -qF -- "$2" "$1" || { echo "expected '$2' in $1, but got: $(cat "$1")"; exit 1; }
 }
 
-expect_exit 0 "$PROGRAM" "$examples/friday.txt"
+expect_exit 0 "$PROGRAM" "$friday"
 expect_text out 'Room: 12 cards, 90 balls'
 expect_text out 'Prize: two-lines'
 expect_text out 'Program: 6 games in 1:45:00'
@@ -38,7 +38,7 @@ expect_text out '      Interval                             20:36'
 expect_text out '   6  line, two-lines, house               21:25'
 
 # The most cards, for the longest time.
-sed 's/^time .*/time 24h/' "$examples/friday.txt" > all-day
+all_day > all-day
 expect_exit 0 "$PROGRAM" --brief all-day
 expect_text out 'games in 24:00:00'
 
@@ -50,15 +50,15 @@ expect_text out 'games in 24:00:00 from 23:59'
 [ "$(grep -c '^ *[0-9]*  line  ' out)" = 1 ]
 tail -n 1 out | grep -q '[0-9]  two-lines, house  '
 
-sed 's/^time .*/time 5m/' "$examples/friday.txt" > rushed
+sed 's/^time .*/time 5m/' "$friday" > rushed
 expect_exit 1 "$PROGRAM" --brief rushed
 expect_text out 'No program'
 
-{ echo 'game any-line'; sed '/^game/d' "$examples/friday.txt"; } > tangled
+{ echo 'game any-line'; sed '/^game/d' "$friday"; } > tangled
 expect_exit 4 "$PROGRAM" --memory 100 tangled
 expect_text err 'overlaps too much'
 
-expect_exit 3 sh -c '"$PROGRAM" "$1" > /dev/full' sh "$examples/friday.txt"
+expect_exit 3 sh -c '"$PROGRAM" "$1" > /dev/full' sh "$friday"
 expect_text err 'the output is incomplete'
 
 expect_exit 2 "$PROGRAM" missing

@@ -1,15 +1,9 @@
 #!/bin/sh
 # Runs the built program, $PROGRAM, on a dozen tickets with "any five numbers", which has 3,003 shapes.
 set -eu
-awk 'BEGIN {
-  print "pattern any five"
-  for (squares = 0; squares < 32768; squares++) {
-    shape = ""
-    for (at = 0; at < 15; at++) shape = shape (int(squares / 2 ^ at) % 2 ? "x" : ".") (at % 5 == 4 ? "\n" : "")
-    if (gsub(/x/, "x", shape) == 5) printf "%s%s", (drawn++ ? "or\n" : ""), shape
-  }
-}' > pattern
-friday=$(dirname "$0")/../examples/friday.txt
+. "$(dirname "$0")/inputs.sh"
+
+any_squares 'any five' 5 > pattern
 
 # The refusal doesn't wait for the games above it, though any-line takes a long time to count.
 { cat "$friday" pattern; printf 'game any-line\ngame any five\n'; } > used

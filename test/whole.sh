@@ -1,7 +1,9 @@
 #!/bin/sh
 # Runs the built program, $PROGRAM, with --whole on the most cards, for the longest time.
 set -eu
-sed 's/^time .*/time 24h/' "$(dirname "$0")/../examples/friday.txt" > all-day
+. "$(dirname "$0")/inputs.sh"
+
+all_day > all-day
 "$PROGRAM" all-day > usual
 "$PROGRAM" --whole all-day > whole
 
