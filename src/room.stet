@@ -49,7 +49,7 @@ fn read_card(section: Section, grid: Grid, balls: Ball) -> Card {
     )
   }
 
-  if has_a_row(section.value, grid) {
+  if has_a_row(section.words(), grid) {
     fail section.mistake("this card's name has a row of numbers. Put each row on a line of its own")
   }
 
@@ -92,10 +92,8 @@ fn has_starred_blanks(rows: [Row]) -> Bool {
 
 // If every card's top row were taken for its name, their sizes would still match. One number alone
 // is a fair name, as in "card 7".
-fn has_a_row(name: Str, grid: Grid) -> Bool {
-  spaced = name.replace("#", " #")  // The row in "4 10 27#1" ends with 27.
-  words = spaced.words().list()
-  runs = words.split_where(word => word != "*" and read_ball(word) is none)
+fn has_a_row(name: [Str], grid: Grid) -> Bool {
+  runs = name.split_where(word => word != "*" and read_ball(word) is none)
   grid.columns >= 2 and runs.any(squares => squares.size >= grid.columns)
 }
 

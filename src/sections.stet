@@ -33,15 +33,16 @@ pub fn Section.mistake(self, message: Str) -> Mistake { Mistake { line: @line, m
 pub fn split(text: Str) -> List<Section> {
   var sections = List<Section>()
   for index, line in text.trim_prefix("\u{feff}").lines() {
-    row = Row { line: index + 1, text: line.cut('#').0.trim() }
+    word = first_word(line) else ""
+    found = Keyword.from_name(word)
+    row = Row { line: index + 1, text: without_comment(line, found?.has_names else false).trim() }
     if has_stray_break(line) {
       fail row.mistake("this line has a stray line break. Delete it, and start a new line there")
     }
 
-    word = row.text.words().first() else continue
-    if Keyword.from_name(word) is some(keyword) {
-      value = keyword.without_comment(line).trim().trim_prefix(word).trim()
-      sections.push(Section { line: row.line, keyword, value })
+    if row.text.is_empty() { continue }
+    if found is some(keyword) {
+      sections.push(Section { line: row.line, keyword, value: row.text.trim_prefix(word).trim() })
     } else if is_meant_as_keyword(word) {
       keywords = Keyword.all.map(keyword => keyword.name).join(", ")
       fail row.mistake("\"{word}\" isn't one of {keywords}")
@@ -55,6 +56,23 @@ pub fn split(text: Str) -> List<Section> {
   sections
 }
 
+// A # starts a new word, as a space does. So "card#1" begins with a keyword, and "27#1" with 27.
+fn first_word(text: Str) -> Str? {
+  word = try text.words().first()
+  word[..1 + word.bytes[1..].find_or_end('#')]
+}
+
+// The words that follow the keyword.
+pub fn Section.words(self) -> List<Str> {
+  var words = List<Str>(), rest = @value[..]
+  while first_word(rest) is some(word) {
+    words.push(word)
+    rest = rest.trim_start()[word.size..]
+  }
+
+  words
+}
+
 // An editor may show such a line as two. The breaks all count as whitespace, so those that are left
 // after trimming have text on both sides.
 fn has_stray_break(line: Str) -> Bool {
@@ -62,11 +80,11 @@ fn has_stray_break(line: Str) -> Bool {
     .any(char => char is '\r' | '\u{b}' | '\u{c}' | '\u{85}' | '\u{2028}' | '\u{2029}')
 }
 
-// A # with a digit straight after it can be part of a name, as in "Special #1".
-fn Keyword.without_comment(self, line: Str) -> Str {
+// On a line that has names, a # with a digit straight after it is part of one, as in "Special #1".
+fn without_comment(line: Str, has_names: Bool) -> Str {
   for at, byte in line.bytes {
     if byte != '#' { continue }
-    is_in_name = @has_names and line.get(at + 1) is some(next) and next.is_digit()
+    is_in_name = has_names and line.get(at + 1) is some(next) and next.is_digit()
     if not is_in_name { return line[..at] }
   }
 

@@ -22,6 +22,11 @@ test "a line that belongs nowhere is refused" {
   expect split("1 2") fails Mistake { line: some(1), .. }
 }
 
+test "a # starts a new word" {
+  section = split("card#1 4\t27#2#3x  Morag#note")[0]
+  expect section.keyword == :card and section.words() == ["#1", "4", "27", "#2", "#3x", "Morag"]
+}
+
 test "any other # starts a comment, which changes nothing" {
   var lines = every_kind_of_line.lines().map(line => copy line)
   at = each(0..lines.size)
