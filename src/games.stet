@@ -82,7 +82,7 @@ pub fn read(file: [Section], room: Room) -> List<Game> {
   patterns = read_patterns(file, room.grid)
   lines = file.filter_map(section => (section, try kind_of(section.keyword)))
   games = lines.map(((section, kind)) => read_game(section, kind, patterns, room))
-  _ = sections.setting(file, :finale)  // This refuses a second one.
+  sections.check_not_repeated(file, :finale)
   if games.is_empty() {
     fail Mistake { line: none, message: "there are no games, such as \"game line\"" }
   }

@@ -42,21 +42,7 @@ fn read_ball(word: Str) -> Ball? { Ball.of(try word.parse_digits(10)) }
 fn read_card(section: Section, grid: Grid, balls: Ball) -> Card {
   claim if succeeds { is_playable(result, grid, balls) }
 
-  if has_starred_blanks(section.rows) {
-    fail section.mistake(
-      "this card looks like a ticket with * for its blanks. "
-        + "Leave out the blanks, since * is a free square"
-    )
-  }
-
-  if has_a_row(section.words(), grid) {
-    fail section.mistake("this card's name has a row of numbers. Put each row on a line of its own")
-  }
-
-  if section.rows.size != grid.rows {
-    fail section.mistake("this card needs {grid.rows.with_noun("row", "rows")}, like the first")
-  }
-
+  check_whole_card(section, grid)
   var card = Card()
   for down, row in section.rows {
     invariant card.size == down * grid.columns and has_sound_numbers(card, balls)
@@ -80,6 +66,24 @@ fn read_card(section: Section, grid: Grid, balls: Ball) -> Card {
   }
 
   card
+}
+
+// Refuses the mistakes that belong to no one row.
+fn check_whole_card(section: Section, grid: Grid) {
+  if has_starred_blanks(section.rows) {
+    fail section.mistake(
+      "this card looks like a ticket with * for its blanks. "
+        + "Leave out the blanks, since * is a free square"
+    )
+  }
+
+  if has_a_row(section.words(), grid) {
+    fail section.mistake("this card's name has a row of numbers. Put each row on a line of its own")
+  }
+
+  if section.rows.size != grid.rows {
+    fail section.mistake("this card needs {grid.rows.with_noun("row", "rows")}, like the first")
+  }
 }
 
 // A printed 90-ball ticket has nine columns, and four blanks in each row.

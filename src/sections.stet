@@ -102,7 +102,12 @@ pub fn all(sections: [Section], keyword: Keyword) -> List<Section> {
 
 // Finds a setting, which may be given only once.
 pub fn setting(sections: [Section], keyword: Keyword) -> Section? {
-  found = all(sections, keyword)
-  if found.get(1) is some(again) { fail again.mistake("{keyword.name} is given twice") }
-  found.first()
+  check_not_repeated(sections, keyword)
+  sections.first_where(section => section.keyword == keyword)
+}
+
+pub fn check_not_repeated(sections: [Section], keyword: Keyword) {
+  if all(sections, keyword).get(1) is some(again) {
+    fail again.mistake("{keyword.name} is given twice")
+  }
 }
