@@ -3,10 +3,10 @@ import big { Nat }
 
 const hundredths_in_all = 10_000
 
-// A percentage with two decimal places, counted in hundredths: 9550 is 95.5%.
-pub type Percent = Int where 0 <= it <= hundredths_in_all
+// A chance in hundredths of a percent: 9550 is 95.5%.
+pub type Hundredths = Int where 0 <= it <= hundredths_in_all
 
-// The same, for reading and writing.
+// A percentage as it's read and written, such as 95.5. Its units are Hundredths.
 pub type Percentage = Decimal(2)
 
 // `part` out of `whole` equally likely outcomes.
@@ -16,10 +16,10 @@ pub fn Chance.is_impossible(self) -> Bool { @part.is_zero() }
 
 pub fn Chance.is_certain(self) -> Bool { @part.compare(@whole) == 0 }
 
-pub fn Chance.is_at_least(self, percent: Percent) -> Bool {
-  claim result == (@part.value() * 10_000 >= @whole.value() * percent)
+pub fn Chance.is_at_least(self, required: Hundredths) -> Bool {
+  claim result == (@part.value() * 10_000 >= @whole.value() * required)
 
-  scaled(@part, hundredths_in_all).compare(scaled(@whole, percent)) >= 0
+  scaled(@part, hundredths_in_all).compare(scaled(@whole, required)) >= 0
 }
 
 fn scaled(number: Nat, factor: Size) -> Nat { number.mul(Nat.from_u64(u64(factor))) }
@@ -67,7 +67,7 @@ fn hundredths_text(hundredths: Int) -> Text {
 }
 
 // A reader would take the text for a chance that's less than `limit`.
-spec fn reads_as_below(text: Str, limit: Percent) -> Bool {
+spec fn reads_as_below(text: Str, limit: Hundredths) -> Bool {
   text == "0%"
     or (text == "<0.01%" and limit > 0)
     or (text == ">99.99%" and limit == 10_000)
@@ -78,7 +78,7 @@ spec fn reads_as_below(text: Str, limit: Percent) -> Bool {
 }
 
 // For a chance that's shown beside the one that it failed to reach.
-pub fn Chance.percent_short_of(self, required: Percent) -> Text {
+pub fn Chance.percent_short_of(self, required: Hundredths) -> Text {
   require not @is_at_least(required)
   claim reads_as_below(result, required)
 
@@ -119,7 +119,7 @@ pub fn Chance.whole_percent(self) -> Text {
 }
 
 // A reader would take the whole percentage for a chance that's less than `limit`.
-spec fn reads_as_whole_below(text: Str, limit: Percent) -> Bool {
+spec fn reads_as_whole_below(text: Str, limit: Hundredths) -> Bool {
   text == "0%"
     or (text == "<1%" and limit >= 100)
     or (text == ">99%" and limit == 10_000)
@@ -127,7 +127,7 @@ spec fn reads_as_whole_below(text: Str, limit: Percent) -> Bool {
 }
 
 // For a chance that's shown beside the one that it failed to reach.
-pub fn Chance.whole_percent_short_of(self, required: Percent) -> Text {
+pub fn Chance.whole_percent_short_of(self, required: Hundredths) -> Text {
   require not @is_at_least(required)
 
   // It's the usual whole percentage if that reads as too little, and otherwise a true bound.
@@ -147,7 +147,7 @@ pub fn Chance.whole_percent_short_of(self, required: Percent) -> Text {
   if could_pass_for_enough { "<{required_text(required)}" } else { @whole_percent() }
 }
 
-pub fn required_text(required: Percent) -> Text {
+pub fn required_text(required: Hundredths) -> Text {
   "{Percentage.units(required).text().without_trailing_zeros()}%"
 }
 

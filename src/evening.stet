@@ -1,11 +1,11 @@
 // Takes the host's file to the finished report.
 import ./cards { max_sets }
 import ./counting { Megabytes, usual_memory }
-import ./games { Prize, are_played_in, names_tell_prizes_apart }
+import ./games { ListedGame, Prize, are_played_in, names_tell_prizes_apart }
 import ./odds { Odds, are_odds_of }
 import ./program { Required }
 import ./report { Style }
-import ./room { Room }
+import ./room { Room, read_room }
 import ./schedule { Game, Timing }
 import ./sections
 import ./timings
@@ -17,43 +17,43 @@ pub data Report { text: Text, has_program: Bool }
 pub fn work_out(text: Str, style: Style, memory: Megabytes = usual_memory) -> Report {
   // The whole file is read first, so that a mistake is reported without a wait.
   file = sections.split(text)
-  hall = room.read(file)
-  wanted = games.read(file, hall)
+  room = read_room(file)
+  listed = games.read(file, room)
   timing = timings.read_timing(file)
   required = timings.read_required_chance(file)
-  report_on(hall, wanted, timing, required, style, memory)
+  report_on(room, listed, timing, required, style, memory)
 }
 
 // The menu has each of the host's games, with all of its checks and its last prize's true odds.
-spec fn is_menu(menu: [Game], wanted: [games.Game], hall: Room) -> Bool {
-  menu.size == wanted.size and every at, game in wanted {
+spec fn is_menu(menu: [Game], listed: [ListedGame], room: Room) -> Bool {
+  menu.size == listed.size and every at, game in listed {
     menu[at].prizes == game.prizes.size
       and menu[at].kind == game.kind
-      and are_odds_of(menu[at].length, hall.balls, game.prizes[game.prizes.size - 1].sets)
+      and are_odds_of(menu[at].length, room.balls, game.prizes[game.prizes.size - 1].sets)
   }
 }
 
 fn report_on(
-  hall: Room,
-  wanted: [games.Game],
+  room: Room,
+  listed: [ListedGame],
   timing: Timing,
   required: Required,
   style: Style,
   memory: Megabytes,
 ) -> Report {
-  proved require names_tell_prizes_apart(wanted), are_played_in(wanted, hall)
+  proved require names_tell_prizes_apart(listed), are_played_in(listed, room)
 
   // The report begins with the room whose cards and balls the odds are for.
-  claim if succeeds { result.text.starts_with("{report.room_text(hall)}\n") }
+  claim if succeeds { result.text.starts_with("{report.room_text(room)}\n") }
 
   // Each prize is shown with its own true odds, at the host's pace.
   claim before report.prize_text(prize, shown, pace, _) {
-    are_odds_of(shown, hall.balls, prize.sets) and pace == timing.pace
+    are_odds_of(shown, room.balls, prize.sets) and pace == timing.pace
   }
 
   // The program is arranged from the host's games, times and required chance.
   claim before program.arrange(menu, times, chance) {
-    is_menu(menu, wanted, hall) and times == timing and chance == required
+    is_menu(menu, listed, room) and times == timing and chance == required
   }
 
   // That's the program that's shown, and "no program" is shown only if there was none.
@@ -66,30 +66,30 @@ fn report_on(
 
   // Either way, it's shown with the same games, times and required chance.
   claim before report.program_text(_, menu, times, chance, _) {
-    is_menu(menu, wanted, hall) and times == timing and chance == required
+    is_menu(menu, listed, room) and times == timing and chance == required
   }
 
   claim before report.no_program_text(menu, times, chance, _) {
-    is_menu(menu, wanted, hall) and times == timing and chance == required
+    is_menu(menu, listed, room) and times == timing and chance == required
   }
 
   var parts = List<Text>(), odds_by_prize = Map<Text, Odds>()
-  for done, game in wanted {
-    invariant are_true(odds_by_prize, wanted, hall)
-    invariant every earlier in wanted[..done] { are_counted(earlier.prizes, odds_by_prize) }
+  for done, game in listed {
+    invariant are_true(odds_by_prize, listed, room)
+    invariant every earlier in listed[..done] { are_counted(earlier.prizes, odds_by_prize) }
 
     for at, prize in game.prizes {
-      invariant are_true(odds_by_prize, wanted, hall)
+      invariant are_true(odds_by_prize, listed, room)
         and are_counted(game.prizes[..at], odds_by_prize)
-      invariant every earlier in wanted[..done] { are_counted(earlier.prizes, odds_by_prize) }
+      invariant every earlier in listed[..done] { are_counted(earlier.prizes, odds_by_prize) }
 
       if odds_by_prize.has(prize.name) { continue }
-      odds_by_prize[prize.name] = count(prize, hall, memory)
+      odds_by_prize[prize.name] = count(prize, room, memory)
       parts.push(report.prize_text(prize, odds_by_prize[prize.name], timing.pace, style))
     }
   }
 
-  menu = wanted.map(game => Game {
+  menu = listed.map(game => Game {
     name: game.prizes.map(prize => prize.name).join(", "),
     prizes: game.prizes.size,
     length: odds_by_prize[game.last_prize().name],
@@ -102,24 +102,24 @@ fn report_on(
     none => report.no_program_text(menu, timing, required, style)
   })
 
-  text = "{report.room_text(hall)}\n{parts.join("\n")}"
+  text = "{report.room_text(room)}\n{parts.join("\n")}"
   Report { text, has_program: offer is not none }
 }
 
-fn count(prize: Prize, hall: Room, memory: Megabytes) -> Odds {
+fn count(prize: Prize, room: Room, memory: Megabytes) -> Odds {
   proved require prize.sets.size <= max_sets
 
-  odds.of_prize(hall.balls, prize.sets, memory) catch _ { fail TangledPrize { name: prize.name } }
+  odds.of_prize(room.balls, prize.sets, memory) catch _ { fail TangledPrize { name: prize.name } }
 }
 
 spec fn are_counted(prizes: [Prize], odds_by_prize: Map<Text, Odds>) -> Bool {
   every prize in prizes { odds_by_prize.has(prize.name) }
 }
 
-spec fn are_true(odds_by_prize: Map<Text, Odds>, wanted: [games.Game], hall: Room) -> Bool {
-  every game in wanted {
+spec fn are_true(odds_by_prize: Map<Text, Odds>, listed: [ListedGame], room: Room) -> Bool {
+  every game in listed {
     every prize in game.prizes {
-      if odds_by_prize.get(prize.name) is some(found) { are_odds_of(found, hall.balls, prize.sets) }
+      if odds_by_prize.get(prize.name) is some(found) { are_odds_of(found, room.balls, prize.sets) }
     }
   }
 }

@@ -13,8 +13,9 @@ pub data Prize { name: Text, meaning: Text, sets: List<WinningSet> }
 // There would be too many winning sets to plan the prize's count.
 pub data TooManyShapes { line: Int, name: Text, shapes: Size, cards: Size }
 
-// One run of calls, which goes on until its last prize is won. The others may be won in any order.
-pub type Game { pub readonly prizes: List<Prize>, pub readonly kind: Kind }
+// A `game`, `once` or `finale` line. It's one run of calls, which goes on until its last prize is
+// won. The others may be won in any order.
+pub type ListedGame { pub readonly prizes: List<Prize>, pub readonly kind: Kind }
   // However the balls fall, the last prize isn't won before any of the others.
   claim ends_with_last_prize(@prizes)
   claim can_be_planned(@prizes)
@@ -34,7 +35,7 @@ spec fn never_comes_before(prize: Prize, other: Prize) -> Bool {
 }
 
 // The prize that a game is timed by.
-pub fn Game.last_prize(self) -> read Prize {
+pub fn ListedGame.last_prize(self) -> read Prize {
   // It's won just when all of the game's prizes are.
   claim every draw: Draw {
     is_won(result.sets, draw.called) == every prize in @prizes { is_won(prize.sets, draw.called) }
@@ -44,7 +45,7 @@ pub fn Game.last_prize(self) -> read Prize {
 }
 
 // Prizes with the same name have the same winning sets, so they can share their odds.
-pub spec fn names_tell_prizes_apart(games: [Game]) -> Bool {
+pub spec fn names_tell_prizes_apart(games: [ListedGame]) -> Bool {
   every game in games {
     every prize in game.prizes {
       every other in games { is_told_apart(prize, other.prizes) }
@@ -66,7 +67,7 @@ spec fn is_as_named(prize: Prize, patterns: Map<Text, Pattern>, room: Room) -> B
 }
 
 // Every prize is played on all of the room's cards, and on no others.
-pub spec fn are_played_in(games: [Game], room: Room) -> Bool {
+pub spec fn are_played_in(games: [ListedGame], room: Room) -> Bool {
   every game in games {
     every prize in game.prizes {
       any shapes: List<Shape> { are_sets_for(prize.sets, room.cards, shapes) }
@@ -74,7 +75,7 @@ pub spec fn are_played_in(games: [Game], room: Room) -> Bool {
   }
 }
 
-pub fn read(file: [Section], room: Room) -> List<Game> {
+pub fn read(file: [Section], room: Room) -> List<ListedGame> {
   claim if succeeds {
     names_tell_prizes_apart(result) and are_played_in(result, room)
   }
@@ -144,7 +145,7 @@ fn read_shape(rows: [Row], section: Section, grid: Grid) -> Shape {
   shape
 }
 
-fn read_game(section: Section, kind: Kind, patterns: Map<Text, Pattern>, room: Room) -> Game {
+fn read_game(section: Section, kind: Kind, patterns: Map<Text, Pattern>, room: Room) -> ListedGame {
   claim if succeeds {
     every prize in result.prizes { is_as_named(prize, patterns, room) }
   }
@@ -159,10 +160,10 @@ fn read_game(section: Section, kind: Kind, patterns: Map<Text, Pattern>, room: R
     prizes.push(prize)
   }
 
-  Game(prizes, kind, section)
+  ListedGame(prizes, kind, section)
 }
 
-fn Game.new(take prizes: List<Prize>, kind: Kind, section: Section) -> Game {
+fn ListedGame.new(take prizes: List<Prize>, kind: Kind, section: Section) -> ListedGame {
   require not prizes.is_empty()
   proved require can_be_planned(prizes)
 
@@ -180,7 +181,7 @@ fn Game.new(take prizes: List<Prize>, kind: Kind, section: Section) -> Game {
     }
   }
 
-  Game { prizes, kind }
+  ListedGame { prizes, kind }
 }
 
 fn read_prize(name: Str, section: Section, patterns: Map<Text, Pattern>, room: Room) -> Prize {

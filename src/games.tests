@@ -1,11 +1,12 @@
 import ./evening { work_out }
 import ./report { Style, plain_lines }
+import ./room { read_room }
 import ./sections { verdict_of }
 
 // The text starts on line 4.
-fn games_on_one_card(text: Str) -> List<Game> {
+fn games_on_one_card(text: Str) -> List<ListedGame> {
   file = sections.split("card\n1 2 3\n4 * 6\n{text}")
-  read(file, room.read(file))
+  read(file, read_room(file))
 }
 
 fn verdict(text: Str) -> Text {
@@ -115,7 +116,7 @@ test "the last prize may be won on the same call as another" {
 test "the last prize is compared with all of the others, and the first that it could beat is named" {
   listed = each("line, house, two-lines", "house, line, two-lines", "house, corners, two-lines")
   file = sections.split("card\n1\n2\n3\ngame {listed}")
-  expect read(file, room.read(file)) fails Mistake {
+  expect read(file, read_room(file)) fails Mistake {
     line: some(5),
     message: "\"two-lines\" could be won before \"house\"",
   }
@@ -123,16 +124,16 @@ test "the last prize is compared with all of the others, and the first that it c
 
 test "two lines can't be won on a card with one row" {
   file = sections.split("card\n1 2\ngame two-lines")
-  expect read(file, room.read(file)) fails Mistake {
+  expect read(file, read_room(file)) fails Mistake {
     message: "\"two-lines\" can't be won on these cards",
     ..,
   }
 }
 
-fn games_with_shapes(line: Str, shapes: Size, cards: Size) -> List<Game> {
+fn games_with_shapes(line: Str, shapes: Size, cards: Size) -> List<ListedGame> {
   drawings = List.filled(shapes, "x.\n").join("or\n")
   file = sections.split("game house\n{line}\npattern p\n{drawings}{"card\n1 2\n".repeat(cards)}")
-  read(file, room.read(file))
+  read(file, read_room(file))
 }
 
 test "a prize's shapes times the cards can be 6500, but no more" {

@@ -33,15 +33,17 @@ pub spec fn is_most_even(games: [Game], timing: Timing, first_half: Int) -> Bool
 }
 
 // Returns the number of games that come before the interval.
-pub fn first_half(plan: Schedule) -> Size {
-  require plan.games.size >= 2
-  claim is_most_even(plan.games, plan.timing, result)
+pub fn first_half(schedule: Schedule) -> Size {
+  require schedule.games.size >= 2
+  claim is_most_even(schedule.games, schedule.timing, result)
 
   // The averages that were compared are exact.
-  claim every game in plan.games { evenings(plan.games) % game.length.outcomes.value() == 0 }
+  claim every game in schedule.games {
+    evenings(schedule.games) % game.length.outcomes.value() == 0
+  }
 
   // This counts one gap too many in each half, which doesn't change the difference between them.
-  lengths = plan.games.map(game => average_with_gap(game, plan.timing, plan.outcomes))
+  lengths = schedule.games.map(game => average_with_gap(game, schedule.timing, schedule.outcomes))
   var difference = Integer.from_int(0)
   for length in lengths { difference = difference.sub(length) }
   spec values = lengths.map(length => length.value())
@@ -51,15 +53,25 @@ pub fn first_half(plan: Schedule) -> Size {
   for place in 1..lengths.size {
     invariant difference.value() == 2 * values[..place - 1].sum() - values.sum()
     invariant place == 1
-      or (0 < best < place and least.value() == unevenness(plan.games, plan.timing, best))
-    invariant every other in 1..place { is_better(plan.games, plan.timing, best, other) }
+      or (0 < best < place and least.value() == unevenness(schedule.games, schedule.timing, best))
+    invariant every other in 1..place { is_better(schedule.games, schedule.timing, best, other) }
 
     // This game moves from the second half to the first.
     difference = difference.add(lengths[place - 1].mul_int(2))
     prove values[..place].sum() + values[place..].sum() == values.sum()
-    proof adds_up(plan.games[..place], values[..place], plan.timing, evenings(plan.games))
-    proof adds_up(plan.games[place..], values[place..], plan.timing, evenings(plan.games))
-    prove difference.abs().value() == unevenness(plan.games, plan.timing, place)
+    proof adds_up(
+      schedule.games[..place],
+      values[..place],
+      schedule.timing,
+      evenings(schedule.games),
+    )
+    proof adds_up(
+      schedule.games[place..],
+      values[place..],
+      schedule.timing,
+      evenings(schedule.games),
+    )
+    prove difference.abs().value() == unevenness(schedule.games, schedule.timing, place)
     if place == 1 or difference.abs().compare(least) <= 0 {
       best = place
       least = difference.abs()

@@ -29,7 +29,7 @@ table Exit    | code: u8 {
   no_program  | 1
   bad_input   | 2
   output_lost | 3
-  too_tangled | 4
+  uncountable | 4  // A prize has too many shapes, or overlaps too much.
 }
 
 fn read_text(file: cli.File?) -> Text {
@@ -60,8 +60,8 @@ fn main() -> u8 {
       io.Error(error) => stop(:bad_input, "{error}")
       Mistake { line: some(line), message } => stop(:bad_input, "line {line}: {message}")
       Mistake { line: none, message } => stop(:bad_input, message)
-      TangledPrize { name } => stop(:too_tangled, tangled_message(name, options.memory))
-      TooManyShapes(prize) => stop(:too_tangled, too_many_shapes_message(prize))
+      TangledPrize { name } => stop(:uncountable, tangled_message(name, options.memory))
+      TooManyShapes(prize) => stop(:uncountable, too_many_shapes_message(prize))
     }
   }
 

@@ -1,12 +1,12 @@
 // Arranges the evening's games.
-import ./chance { Chance, Percent }
+import ./chance { Chance, Hundredths }
 import ./halves { is_most_even }
 import ./on_time { are_too_long, evenings, evenings_within, is_likely_on_time, is_over_by }
 import ./schedule { Game, Schedule, Timing }
 import ./whole_calls { fewer_games_fit, interval_moves_time, same_count }
 
 // Any number of games would meet a chance of zero.
-pub type Required = Percent where it > 0
+pub type Required = Hundredths where it > 0
 
 // `after` is the number of games that come before it.
 pub data Interval { after: Size, over_by: Int }
@@ -109,15 +109,15 @@ pub fn arrange(menu: [Game], timing: Timing, required: Required) -> Program? {
   claim if are_too_long(ending, timing, required) { result is none }
 
   finale = finale_of(menu)
-  var draft = Draft { plan: Schedule(timing), required, over_by: [] }
-  if not draft.plan.chance_with(finale).is_at_least(required) { return none }
+  var draft = Draft { schedule: Schedule(timing), required, over_by: [] }
+  if not draft.schedule.chance_with(finale).is_at_least(required) { return none }
   draft.take_turns(menu, finale)
 
-  spec turns = draft.plan.games
-  on_time = draft.plan.chance_with(finale)
+  spec turns = draft.schedule.games
+  on_time = draft.schedule.chance_with(finale)
   for at, game in finale {
-    invariant draft.plan.games == turns + finale[..at]
-    invariant draft.plan.timing == timing and draft.required == required
+    invariant draft.schedule.games == turns + finale[..at]
+    invariant draft.schedule.timing == timing and draft.required == required
 
     draft.add(game)
   }
@@ -126,10 +126,10 @@ pub fn arrange(menu: [Game], timing: Timing, required: Required) -> Program? {
     every game in menu { turns + [game] + finale == [game] }
   }
 
-  if draft.plan.games.is_empty() { return none }
+  if draft.schedule.games.is_empty() { return none }
   (over_by, interval) = draft.with_interval()
 
-  spec games = draft.plan.games
+  spec games = draft.schedule.games
   spec first_half = interval?.after else 0
   prove games == turns + ending and games[..games.size - ending.size] == turns
   proof same_count(games, timing, first_half, timing.available)
@@ -139,43 +139,44 @@ pub fn arrange(menu: [Game], timing: Timing, required: Required) -> Program? {
     fewer_games_fit(games, at + 1, timing, first_half, required)
   }
 
-  Program { games: draft.plan.games, over_by, interval, on_time }
+  Program { games: draft.schedule.games, over_by, interval, on_time }
 }
 
 // The games so far, with their times as if there were no interval.
-type Draft { plan: Schedule, required: Required, over_by: List<Int> }
-  claim are_over_by(@plan.games, @plan.timing, 0, @over_by, @required)
+type Draft { schedule: Schedule, required: Required, over_by: List<Int> }
+  claim are_over_by(@schedule.games, @schedule.timing, 0, @over_by, @required)
 
 fn Draft.add(edit self, game: Game) {
-  claim @plan.games == old @plan.games + [game]
-  claim @plan.timing == old @plan.timing and @required == old @required
+  claim @schedule.games == old @schedule.games + [game]
+  claim @schedule.timing == old @schedule.timing and @required == old @required
 
-  @plan.add(game)
-  @over_by.push(@plan.over_by(@required) else panic("the games fit in the time available"))
+  @schedule.add(game)
+  @over_by.push(@schedule.over_by(@required) else panic("the games fit in the time available"))
 }
 
 // Adds the games that come before the finale.
 fn Draft.take_turns(edit self, menu: [Game], finale: [Game]) {
-  proved require @plan.games.is_empty(), is_likely_on_time(finale, @plan.timing, 1, @required)
-  claim @plan.timing == old @plan.timing and @required == old @required
-  claim is_sound(menu, @plan.games, finale, @plan.timing, @required)
-  claim is_full(menu, menu, @plan.games, finale, @plan.timing, @required)
+  proved require @schedule.games.is_empty(),
+    is_likely_on_time(finale, @schedule.timing, 1, @required)
+  claim @schedule.timing == old @schedule.timing and @required == old @required
+  claim is_sound(menu, @schedule.games, finale, @schedule.timing, @required)
+  claim is_full(menu, menu, @schedule.games, finale, @schedule.timing, @required)
 
   loop {
-    invariant is_sound(menu, @plan.games, finale, @plan.timing, @required)
+    invariant is_sound(menu, @schedule.games, finale, @schedule.timing, @required)
 
-    planned = @plan.games.size
+    planned = @schedule.games.size
     for at, game in menu {
-      invariant is_sound(menu, @plan.games, finale, @plan.timing, @required)
-      invariant if @plan.games.size == planned {
-        is_full(menu[..at], menu, @plan.games, finale, @plan.timing, @required)
+      invariant is_sound(menu, @schedule.games, finale, @schedule.timing, @required)
+      invariant if @schedule.games.size == planned {
+        is_full(menu[..at], menu, @schedule.games, finale, @schedule.timing, @required)
       }
 
-      if not has_turn(game, menu, @plan.games) { continue }
-      if @plan.chance_with([game] + copy finale).is_at_least(@required) { @add(game) }
+      if not has_turn(game, menu, @schedule.games) { continue }
+      if @schedule.chance_with([game] + copy finale).is_at_least(@required) { @add(game) }
     }
 
-    if @plan.games.size == planned { break }
+    if @schedule.games.size == planned { break }
   }
 }
 
@@ -211,17 +212,23 @@ spec fn is_full(
 
 // Places the interval, and returns it with the games' times, which now allow for it.
 fn Draft.with_interval(self) -> (List<Int>, Interval?) {
-  claim are_over_by(@plan.games, @plan.timing, result.1?.after else 0, result.0, @required)
-  claim is_placed(result.1, @plan.games, result.0, @plan.timing)
+  claim are_over_by(@schedule.games, @schedule.timing, result.1?.after else 0, result.0, @required)
+  claim is_placed(result.1, @schedule.games, result.0, @schedule.timing)
 
-  if @plan.timing.interval is some(length) and @plan.games.size >= 2 {
-    after = halves.first_half(@plan)
-    delay = @plan.timing.interval_delay()
+  if @schedule.timing.interval is some(length) and @schedule.games.size >= 2 {
+    after = halves.first_half(@schedule)
+    delay = @schedule.timing.interval_delay()
     times = List.filled_by(@over_by.size, at => @over_by[at] + if at < after { 0 } else { delay })
     prove every at in 0..times.size {
-      is_over_by(@plan.games[..at + 1], @plan.timing, after, times[at], @required)
+      is_over_by(@schedule.games[..at + 1], @schedule.timing, after, times[at], @required)
     } by {
-      interval_moves_time(@plan.games[..at + 1], @plan.timing, after, @over_by[at], @required)
+      interval_moves_time(
+        @schedule.games[..at + 1],
+        @schedule.timing,
+        after,
+        @over_by[at],
+        @required,
+      )
     }
 
     return (times, Interval { after, over_by: times[after - 1] + length })

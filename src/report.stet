@@ -30,8 +30,8 @@ fn Style.show_short_of(self, chance: Chance, required: Required) -> Text {
   }
 }
 
-pub fn room_text(hall: Room) -> Text {
-  "Room: {hall.cards.size.with_noun("card", "cards")}, {hall.balls.with_noun("ball", "balls")}\n"
+pub fn room_text(room: Room) -> Text {
+  "Room: {room.cards.size.with_noun("card", "cards")}, {room.balls.with_noun("ball", "balls")}\n"
 }
 
 pub fn prize_text(prize: Prize, odds: Odds, pace: Pace, style: Style) -> Text {
@@ -91,7 +91,7 @@ pub fn program_text(
   text.add("\nChance of finishing on time: {style.show(program.on_time)}\n\n")
   text.add(unicode.format_table(rows, [:right, :left, :right]))
   left_out =
-    once_each(menu).filter(game => not program.games.any(played => played.name == game.name))
+    without_repeats(menu).filter(game => not program.games.any(played => played.name == game.name))
   if not left_out.is_empty() {
     text.add("\nNo time for: {left_out.map(game => game.name).join("; ")}\n")
   }
@@ -104,7 +104,7 @@ pub fn program_text(
 pub fn no_program_text(menu: [Game], timing: Timing, required: Required, style: Style) -> Text {
   finale = finale_of(menu)
   (too_long, reason) = if finale.is_empty() {
-    (once_each(menu), "no game is")
+    (without_repeats(menu), "no game is")
   } else {
     (finale, "the finale isn't")
   }
@@ -123,7 +123,7 @@ pub fn no_program_text(menu: [Game], timing: Timing, required: Required, style: 
 
 // Keeps each game where it was first listed. A game's name is its prizes' names in order, and those
 // have no commas, so it tells games apart.
-fn once_each(menu: [Game]) -> List<Game> {
+fn without_repeats(menu: [Game]) -> List<Game> {
   var seen = Set<Text>()
   menu.filter(game => seen.add(game.name))
 }

@@ -18,7 +18,7 @@ spec fn has_sound_numbers(card: Card, balls: Int) -> Bool {
   }
 }
 
-pub fn read(file: [Section]) -> Room {
+pub fn read_room(file: [Section]) -> Room {
   balls = read_balls(file)
   entered = sections.all(file, :card)
   first = entered.first() else fail Mistake { line: none, message: "there are no cards" }

@@ -2,7 +2,7 @@ import random
 import ./samples
 import ./sections { verdict_of }
 
-fn room_in(text: Str) -> Room { read(sections.split(text)) }
+fn room_in(text: Str) -> Room { read_room(sections.split(text)) }
 
 fn verdict(text: Str) -> Text {
   verdict_of(() => { _ = room_in(text) })

@@ -2,7 +2,7 @@
 // game's length says nothing about another's.
 import big { Nat }
 import parallel
-import ./chance { Chance, Percent }
+import ./chance { Chance, Hundredths }
 import ./odds { Odds }
 import ./on_time {
   are_too_long, evenings, evenings_within, is_likely_on_time, is_likely_within, is_over_by, pauses,
@@ -32,7 +32,8 @@ pub fn Timing.interval_delay(self) -> Int { (@interval else @gap) - @gap }
 // Whether a game has a turn in every round, drops out once it's played, or is kept for last.
 pub type Kind = repeated | once | finale
 
-// The calls stop when the last prize is won, so `length` is that prize's odds.
+// A game whose prizes have been counted, so that it can be timed. The calls stop when the last
+// prize is won, so `length` is that prize's odds.
 pub data Game { name: Text, prizes: Size, length: Odds, kind: Kind = :repeated }
 
 // Of `outcomes` equally likely evenings, `within[n]` need at most n calls for all of the games.
@@ -132,7 +133,7 @@ fn Schedule.within_with(self, next: [Game], calls: Size) -> Nat {
 
 // The earliest time from the start by which the games are over with the required chance, as if
 // there were no interval.
-pub fn Schedule.over_by(self, required: Percent) -> Int? {
+pub fn Schedule.over_by(self, required: Hundredths) -> Int? {
   claim if required > 0 and result is some(time) { is_over_by(@games, @timing, 0, time, required) }
   claim if required > 0 and not are_too_long(@games, @timing, required) { result is not none }
 
