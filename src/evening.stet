@@ -4,7 +4,7 @@ import ./counting { Megabytes, usual_memory }
 import ./games { ListedGame, Prize, are_played_in, names_tell_prizes_apart }
 import ./odds { Odds, are_odds_of }
 import ./program { Required }
-import ./report { Style }
+import ./report { CountedPrize, CountedPrizes, Style }
 import ./room { Room, read_room }
 import ./schedule { Game, Timing }
 import ./sections
@@ -73,37 +73,37 @@ fn report_on(
     is_menu(menu, listed, room) and times == timing and chance == required
   }
 
-  var parts = List<Text>(), odds_by_prize = Map<Text, Odds>()
+  counted = count_prizes(listed, room, memory)
+  menu = listed.map(game => timed(game, counted))
+  offer = program.arrange(menu, timing, required)
+  Report {
+    text: report.full_text(room, counted, menu, offer, timing, required, style),
+    has_program: offer is not none,
+  }
+}
+
+// Counts each prize just once, however many games have it.
+fn count_prizes(listed: [ListedGame], room: Room, memory: Megabytes) -> CountedPrizes {
+  proved require names_tell_prizes_apart(listed)
+  claim if succeeds {
+    are_true(result, listed, room) and every game in listed { are_counted(game.prizes, result) }
+  }
+
+  var counted = CountedPrizes()
   for done, game in listed {
-    invariant are_true(odds_by_prize, listed, room)
-    invariant every earlier in listed[..done] { are_counted(earlier.prizes, odds_by_prize) }
+    invariant are_true(counted, listed, room)
+    invariant every earlier in listed[..done] { are_counted(earlier.prizes, counted) }
 
     for at, prize in game.prizes {
-      invariant are_true(odds_by_prize, listed, room)
-        and are_counted(game.prizes[..at], odds_by_prize)
-      invariant every earlier in listed[..done] { are_counted(earlier.prizes, odds_by_prize) }
+      invariant are_true(counted, listed, room) and are_counted(game.prizes[..at], counted)
+      invariant every earlier in listed[..done] { are_counted(earlier.prizes, counted) }
 
-      if odds_by_prize.has(prize.name) { continue }
-      odds_by_prize[prize.name] = count(prize, room, memory)
-      parts.push(report.prize_text(prize, odds_by_prize[prize.name], timing.pace, style))
+      if counted.has(prize.name) { continue }
+      counted[prize.name] = CountedPrize { prize, odds: count(prize, room, memory) }
     }
   }
 
-  menu = listed.map(game => Game {
-    name: game.prizes.map(prize => prize.name).join(", "),
-    prizes: game.prizes.size,
-    length: odds_by_prize[game.last_prize().name],
-    kind: game.kind,
-  })
-
-  offer = program.arrange(menu, timing, required)
-  parts.push(match offer {
-    some(found) => report.program_text(found, menu, timing, required, style)
-    none => report.no_program_text(menu, timing, required, style)
-  })
-
-  text = "{report.room_text(room)}\n{parts.join("\n")}"
-  Report { text, has_program: offer is not none }
+  counted
 }
 
 fn count(prize: Prize, room: Room, memory: Megabytes) -> Odds {
@@ -112,14 +112,27 @@ fn count(prize: Prize, room: Room, memory: Megabytes) -> Odds {
   odds.of_prize(room.balls, prize.sets, memory) catch _ { fail TangledPrize { name: prize.name } }
 }
 
-spec fn are_counted(prizes: [Prize], odds_by_prize: Map<Text, Odds>) -> Bool {
-  every prize in prizes { odds_by_prize.has(prize.name) }
+fn timed(game: ListedGame, counted: CountedPrizes) -> Game {
+  Game {
+    name: game.prizes.map(prize => prize.name).join(", "),
+    prizes: game.prizes.size,
+    length: counted[game.last_prize().name].odds,
+    kind: game.kind,
+  }
 }
 
-spec fn are_true(odds_by_prize: Map<Text, Odds>, listed: [ListedGame], room: Room) -> Bool {
-  every game in listed {
-    every prize in game.prizes {
-      if odds_by_prize.get(prize.name) is some(found) { are_odds_of(found, room.balls, prize.sets) }
+spec fn are_counted(prizes: [Prize], counted: CountedPrizes) -> Bool {
+  every prize in prizes { counted.has(prize.name) }
+}
+
+// The odds are true of the prize that they're kept with, and of every prize that has its name.
+spec fn are_true(counted: CountedPrizes, listed: [ListedGame], room: Room) -> Bool {
+  every _, found in counted { are_odds_of(found.odds, room.balls, found.prize.sets) }
+    and every game in listed {
+      every prize in game.prizes {
+        if counted.get(prize.name) is some(found) {
+          are_odds_of(found.odds, room.balls, prize.sets)
+        }
+      }
     }
-  }
 }

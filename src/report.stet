@@ -14,6 +14,11 @@ pub type Notation = percent | whole_percent | fraction
 
 pub data Style { notation: Notation = :percent, is_brief: Bool = false }
 
+pub data CountedPrize { prize: read Prize, odds: Odds }
+
+// By name, in the order that the games first name them.
+pub type CountedPrizes = Map<Text, CountedPrize>
+
 fn Style.show(self, chance: Chance) -> Text {
   match @notation {
     :percent => chance.percent()
@@ -30,11 +35,31 @@ fn Style.show_short_of(self, chance: Chance, required: Required) -> Text {
   }
 }
 
+// The room, each prize's odds and then the program, with blank lines between them.
+pub fn full_text(
+  room: Room,
+  prizes: CountedPrizes,
+  menu: [Game],
+  offer: Program?,
+  timing: Timing,
+  required: Required,
+  style: Style,
+) -> Text {
+  var parts =
+    prizes.map((_, counted) => prize_text(counted.prize, counted.odds, timing.pace, style))
+  parts.push(match offer {
+    some(program) => program_text(program, menu, timing, required, style)
+    none => no_program_text(menu, timing, required, style)
+  })
+
+  "{room_text(room)}\n{parts.join("\n")}"
+}
+
 pub fn room_text(room: Room) -> Text {
   "Room: {room.cards.size.with_noun("card", "cards")}, {room.balls.with_noun("ball", "balls")}\n"
 }
 
-pub fn prize_text(prize: Prize, odds: Odds, pace: Pace, style: Style) -> Text {
+fn prize_text(prize: Prize, odds: Odds, pace: Pace, style: Style) -> Text {
   average = odds.average_tenths()
   summary = """
     Prize: {prize.name} ({prize.meaning})
@@ -71,7 +96,7 @@ fn bar(odds: Odds, call: Size) -> Text {
   "█".repeat(rounded_ratio(odds.first[call], most, longest_bar))
 }
 
-pub fn program_text(
+fn program_text(
   program: Program,
   menu: [Game],
   timing: Timing,
@@ -101,7 +126,7 @@ pub fn program_text(
 
 // Shows how far the finale, or else each game, falls short, so that the host can see what to
 // change.
-pub fn no_program_text(menu: [Game], timing: Timing, required: Required, style: Style) -> Text {
+fn no_program_text(menu: [Game], timing: Timing, required: Required, style: Style) -> Text {
   finale = finale_of(menu)
   (too_long, reason) = if finale.is_empty() {
     (without_repeats(menu), "no game is")
