@@ -35,6 +35,11 @@ spec fn are_from(menu: [Game], games: [Game]) -> Bool {
   }
 }
 
+// A `game` line always has another turn, and a `once` line has one until it's played.
+spec fn has_turn_left(game: Game, menu: [Game], played: [Game]) -> Bool {
+  game.kind == :repeated or (game.kind == :once and played.count_of(game) < menu.count_of(game))
+}
+
 // The host's interval is between the most even halves, unless there's only one game.
 spec fn is_placed(interval: Interval?, games: [Game], over_by: [Int], timing: Timing) -> Bool {
   if timing.interval is some(length) and games.size >= 2 {
@@ -74,8 +79,7 @@ pub fn arrange(menu: [Game], timing: Timing, required: Required) -> Program? {
   // It has no room before that for a `game`, or for a `once` line that hasn't been played.
   claim if result is some(offer) {
     every game in menu {
-      if game.kind == :repeated
-          or (game.kind == :once and offer.games.count_of(game) < menu.count_of(game)) {
+      if has_turn_left(game, menu, offer.games) {
         are_too_long(
           offer.games[..offer.games.size - ending.size] + [game] + ending,
           timing,
@@ -203,10 +207,7 @@ spec fn is_full(
   required: Int,
 ) -> Bool {
   every game in tried {
-    if game.kind == :repeated
-        or (game.kind == :once and turns.count_of(game) < menu.count_of(game)) {
-      are_too_long(turns + [game] + finale, timing, required)
-    }
+    if has_turn_left(game, menu, turns) { are_too_long(turns + [game] + finale, timing, required) }
   }
 }
 
@@ -238,9 +239,7 @@ fn Draft.with_interval(self) -> (List<Int>, Interval?) {
 }
 
 fn has_turn(game: Game, menu: [Game], played: [Game]) -> Bool {
-  claim result
-    == (game.kind == :repeated
-      or (game.kind == :once and played.count_of(game) < menu.count_of(game)))
+  claim result == has_turn_left(game, menu, played)
 
   match game.kind {
     :repeated => true
