@@ -19,12 +19,13 @@ spec fn unevenness(games: [Game], timing: Timing, first_half: Int) -> Int {
   max(first - second, second - first)
 }
 
-// `place` makes the halves more nearly equal than `other` does, or ties with it and is no earlier.
-spec fn is_better(games: [Game], timing: Timing, place: Int, other: Int) -> Bool {
-  require 0 < place < games.size, 0 < other < games.size
+// `first_half` makes the halves more nearly equal than `other` does, or ties and is no earlier.
+spec fn is_better(games: [Game], timing: Timing, first_half: Int, other: Int) -> Bool {
+  require 0 < first_half < games.size, 0 < other < games.size
 
-  unevenness(games, timing, place) < unevenness(games, timing, other)
-    or (unevenness(games, timing, place) == unevenness(games, timing, other) and place >= other)
+  unevenness(games, timing, first_half) < unevenness(games, timing, other)
+    or (unevenness(games, timing, first_half) == unevenness(games, timing, other)
+      and first_half >= other)
 }
 
 pub spec fn is_most_even(games: [Game], timing: Timing, first_half: Int) -> Bool {
@@ -33,7 +34,7 @@ pub spec fn is_most_even(games: [Game], timing: Timing, first_half: Int) -> Bool
 }
 
 // Returns the number of games that come before the interval.
-pub fn first_half(schedule: Schedule) -> Size {
+pub fn choose_first_half(schedule: Schedule) -> Size {
   require schedule.games.size >= 2
   claim is_most_even(schedule.games, schedule.timing, result)
 
@@ -49,31 +50,23 @@ pub fn first_half(schedule: Schedule) -> Size {
   spec values = lengths.map(length => length.value())
   prove difference.value() == -values.sum()
 
+  spec games = schedule.games
+  spec timing = schedule.timing
   var best = 0, least = difference.abs()
-  for place in 1..lengths.size {
-    invariant difference.value() == 2 * values[..place - 1].sum() - values.sum()
-    invariant place == 1
-      or (0 < best < place and least.value() == unevenness(schedule.games, schedule.timing, best))
-    invariant every other in 1..place { is_better(schedule.games, schedule.timing, best, other) }
+  for first_half in 1..lengths.size {
+    invariant difference.value() == 2 * values[..first_half - 1].sum() - values.sum()
+    invariant first_half == 1
+      or (0 < best < first_half and least.value() == unevenness(games, timing, best))
+    invariant every other in 1..first_half { is_better(games, timing, best, other) }
 
     // This game moves from the second half to the first.
-    difference = difference.add(lengths[place - 1].mul_int(2))
-    prove values[..place].sum() + values[place..].sum() == values.sum()
-    proof adds_up(
-      schedule.games[..place],
-      values[..place],
-      schedule.timing,
-      evenings(schedule.games),
-    )
-    proof adds_up(
-      schedule.games[place..],
-      values[place..],
-      schedule.timing,
-      evenings(schedule.games),
-    )
-    prove difference.abs().value() == unevenness(schedule.games, schedule.timing, place)
-    if place == 1 or difference.abs().compare(least) <= 0 {
-      best = place
+    difference = difference.add(lengths[first_half - 1].mul_int(2))
+    prove values[..first_half].sum() + values[first_half..].sum() == values.sum()
+    proof adds_up(games[..first_half], values[..first_half], timing, evenings(games))
+    proof adds_up(games[first_half..], values[first_half..], timing, evenings(games))
+    prove difference.abs().value() == unevenness(games, timing, first_half)
+    if first_half == 1 or difference.abs().compare(least) <= 0 {
+      best = first_half
       least = difference.abs()
     }
   }

@@ -3,7 +3,7 @@ import ./samples
 fn first_half_of(games: [Game], timing: Timing) -> Size {
   var schedule = Schedule(timing)
   for game in games { schedule.add(game) }
-  first_half(schedule)
+  choose_first_half(schedule)
 }
 
 // On average, games that need 1, 2, 3 and 4 balls take 2 1/2, 3 1/3, 3 3/4 and 4 calls.

@@ -118,10 +118,10 @@ fn Evening.first_half(self, games: [List<Pattern>]) -> Int? {
   // These are averages, times the number of orders.
   lengths = games.map(game => @lengths(game).sum())
   gap = @gap * orders.size
-  List.filled_by(games.size - 1, at => at + 1).min_by(place => {
-    first = lengths[..place].sum() + (place - 1) * gap
-    second = lengths[place..].sum() + (games.size - place - 1) * gap
-    ((first - second).abs(), -place)
+  List.filled_by(games.size - 1, at => at + 1).min_by(first_half => {
+    first = lengths[..first_half].sum() + (first_half - 1) * gap
+    second = lengths[first_half..].sum() + (games.size - first_half - 1) * gap
+    ((first - second).abs(), -first_half)
   })
 }
 

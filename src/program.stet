@@ -8,13 +8,13 @@ import ./whole_calls { fewer_games_fit, interval_moves_time, same_count }
 // Any number of games would meet a chance of zero.
 pub type Required = Hundredths where it > 0
 
-// `after` is the number of games that come before it.
-pub data Interval { after: Size, over_by: Int }
+// `first_half` is the number of games that come before it.
+pub data Interval { first_half: Size, over_by: Int }
 
 // `over_by[n]` is the time by which `games[n]` has ended, with the required chance.
 pub data Program { games: List<Game>, over_by: List<Int>, interval: Interval?, on_time: Chance }
 
-spec fn first_half_of(offer: Program) -> Int { offer.interval?.after else 0 }
+spec fn first_half_of(offer: Program) -> Int { offer.interval?.first_half else 0 }
 
 spec fn are_over_by(
   games: [Game],
@@ -44,9 +44,9 @@ spec fn has_turn_left(game: Game, menu: [Game], played: [Game]) -> Bool {
 spec fn is_placed(interval: Interval?, games: [Game], over_by: [Int], timing: Timing) -> Bool {
   if timing.interval is some(length) and games.size >= 2 {
     interval is some(placed)
-      and is_most_even(games, timing, placed.after)
+      and is_most_even(games, timing, placed.first_half)
       and over_by.size == games.size
-      and placed.over_by == over_by[placed.after - 1] + length
+      and placed.over_by == over_by[placed.first_half - 1] + length
   } else {
     interval is none
   }
@@ -131,19 +131,19 @@ pub fn arrange(menu: [Game], timing: Timing, required: Required) -> Program? {
   }
 
   if draft.schedule.games.is_empty() { return none }
-  (over_by, interval) = draft.with_interval()
+  program = draft.finish(on_time)
 
   spec games = draft.schedule.games
-  spec first_half = interval?.after else 0
+  spec first_half = first_half_of(program)
   prove games == turns + ending and games[..games.size - ending.size] == turns
   proof same_count(games, timing, first_half, timing.available)
   proof same_count(games, timing, 1, timing.available)
   prove is_likely_on_time(games, timing, first_half, required)
-  prove every at, time in over_by { time <= timing.available } by {
+  prove every at, time in program.over_by { time <= timing.available } by {
     fewer_games_fit(games, at + 1, timing, first_half, required)
   }
 
-  Program { games: draft.schedule.games, over_by, interval, on_time }
+  program
 }
 
 // The games so far, with their times as if there were no interval.
@@ -211,31 +211,36 @@ spec fn is_full(
   }
 }
 
-// Places the interval, and returns it with the games' times, which now allow for it.
-fn Draft.with_interval(self) -> (List<Int>, Interval?) {
-  claim are_over_by(@schedule.games, @schedule.timing, result.1?.after else 0, result.0, @required)
-  claim is_placed(result.1, @schedule.games, result.0, @schedule.timing)
+// Places the interval, and moves the later games' times to allow for it.
+fn Draft.finish(self, on_time: Chance) -> Program {
+  claim result.games == @schedule.games and result.on_time == on_time
+  claim are_over_by(
+    @schedule.games,
+    @schedule.timing,
+    first_half_of(result),
+    result.over_by,
+    @required,
+  )
+  claim is_placed(result.interval, @schedule.games, result.over_by, @schedule.timing)
 
-  if @schedule.timing.interval is some(length) and @schedule.games.size >= 2 {
-    after = halves.first_half(@schedule)
-    delay = @schedule.timing.interval_delay()
-    times = List.filled_by(@over_by.size, at => @over_by[at] + if at < after { 0 } else { delay })
-    prove every at in 0..times.size {
-      is_over_by(@schedule.games[..at + 1], @schedule.timing, after, times[at], @required)
+  games = @schedule.games
+  timing = @schedule.timing
+  if timing.interval is some(length) and games.size >= 2 {
+    first_half = halves.choose_first_half(@schedule)
+    delay = timing.interval_delay()
+    over_by =
+      List.filled_by(games.size, at => @over_by[at] + if at < first_half { 0 } else { delay })
+    prove every at in 0..games.size {
+      is_over_by(games[..at + 1], timing, first_half, over_by[at], @required)
     } by {
-      interval_moves_time(
-        @schedule.games[..at + 1],
-        @schedule.timing,
-        after,
-        @over_by[at],
-        @required,
-      )
+      interval_moves_time(games[..at + 1], timing, first_half, @over_by[at], @required)
     }
 
-    return (times, Interval { after, over_by: times[after - 1] + length })
+    interval = Interval { first_half, over_by: over_by[first_half - 1] + length }
+    return Program { games, over_by, interval, on_time }
   }
 
-  (@over_by, none)
+  Program { games, over_by: @over_by, interval: none, on_time }
 }
 
 fn has_turn(game: Game, menu: [Game], played: [Game]) -> Bool {

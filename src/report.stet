@@ -106,7 +106,7 @@ fn program_text(
   var rows: List<List<Text>> = [["Game", "Prizes", "Over by ({required_text(required)} sure)"]]
   for at, game in program.games {
     rows.push(["{at + 1}", game.name, over_by_text(program.over_by[at], timing)])
-    if program.interval is some(interval) and interval.after == at + 1 {
+    if program.interval is some(interval) and interval.first_half == at + 1 {
       rows.push(["", "Interval", over_by_text(interval.over_by, timing)])
     }
   }
