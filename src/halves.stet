@@ -8,7 +8,7 @@ import ./schedule { Game, Schedule, Timing }
 // The average length of a half, times `scale`. It's exact if each game's outcomes divide `scale`.
 spec fn average_length(half: [Game], timing: Timing, scale: Int) -> Int {
   half.sum(game => calls_in_all(game.length) * (scale / game.length.outcomes.value())) * timing.pace
-    + pauses(half, timing, 0) * scale
+    + pauses(half, timing, none) * scale
 }
 
 spec fn unevenness(games: [Game], timing: Timing, first_half: Int) -> Int {
@@ -96,8 +96,8 @@ proof fn adds_up(half: [Game], lengths: [Int], timing: Timing, scale: Int) {
   if last > 0 {
     adds_up(half[..last], lengths[..last], timing, scale)
     prove half == half[..last] + [half[last]]
-    prove pauses(half, timing, 0)
-      == pauses(half[..last], timing, 0) + pauses([half[last]], timing, 0) + timing.gap
+    prove pauses(half, timing, none)
+      == pauses(half[..last], timing, none) + pauses([half[last]], timing, none) + timing.gap
   } else {
     prove half == [half[0]]
   }

@@ -1,7 +1,7 @@
 // What it means to finish on time. These definitions are for claims, and never run.
 //
-// The host's interval, if there is one, follows the first `first_half` games, provided that there
-// are games on both sides of it. So a `first_half` of 0 leaves it out.
+// `first_half` is the number of games that come before the host's interval, or none to leave the
+// interval out. It makes no difference to games that all come before it.
 import ./schedule { Game, Timing }
 
 // How many equally likely ways there are for the games to go.
@@ -13,7 +13,7 @@ pub spec fn evenings(games: [Game]) -> Int {
 }
 
 // How many of those are over within `time`.
-pub spec fn evenings_within(games: [Game], timing: Timing, first_half: Int, time: Int) -> Int {
+pub spec fn evenings_within(games: [Game], timing: Timing, first_half: Int?, time: Int) -> Int {
   decreases (games.size, 0)
 
   if time < 0 { return 0 }
@@ -28,7 +28,7 @@ pub spec fn ending_with(
   last: Game,
   limit: Int,
   timing: Timing,
-  first_half: Int,
+  first_half: Int?,
   time: Int,
 ) -> Int {
   decreases (earlier.size, max(limit, 0) + 1)
@@ -45,7 +45,7 @@ pub spec fn time_left(
   last: Game,
   calls: Int,
   timing: Timing,
-  first_half: Int,
+  first_half: Int?,
   time: Int,
 ) -> Int {
   time
@@ -55,16 +55,20 @@ pub spec fn time_left(
 }
 
 // The wait for the next game, once this many have been played.
-spec fn pause_after(played: Int, timing: Timing, first_half: Int) -> Int {
+spec fn pause_after(played: Int, timing: Timing, first_half: Int?) -> Int {
   if played == 0 { return 0 }
-  if played == first_half and timing.interval is some(interval) { interval } else { timing.gap }
+  if first_half == some(played) and timing.interval is some(interval) {
+    interval
+  } else {
+    timing.gap
+  }
 }
 
 // `required` is in hundredths of a percent.
 pub spec fn is_likely_within(
   games: [Game],
   timing: Timing,
-  first_half: Int,
+  first_half: Int?,
   time: Int,
   required: Int,
 ) -> Bool {
@@ -74,16 +78,38 @@ pub spec fn is_likely_within(
 pub spec fn is_likely_on_time(
   games: [Game],
   timing: Timing,
-  first_half: Int,
+  first_half: Int?,
   required: Int,
 ) -> Bool {
   is_likely_within(games, timing, first_half, timing.available, required)
 }
 
-// The games fall short of the required chance, between whichever two the interval goes.
+// The interval goes between two games. It's left out only if the host has none, or it can't go
+// there.
+pub spec fn is_allowed(games: [Game], timing: Timing, first_half: Int?) -> Bool {
+  if timing.interval is not none and games.size >= 2 {
+    first_half is some(played) and 0 < played < games.size
+  } else {
+    first_half is none
+  }
+}
+
+// The games meet the required chance, wherever the interval goes. This is just the opposite of
+// `are_too_long`, as whole_calls.any_place_will_do proves.
+pub spec fn fit(games: [Game], timing: Timing, required: Int) -> Bool {
+  every first_half: Int? {
+    if is_allowed(games, timing, first_half) {
+      is_likely_on_time(games, timing, first_half, required)
+    }
+  }
+}
+
+// The games fall short of the required chance, wherever the interval goes.
 pub spec fn are_too_long(games: [Game], timing: Timing, required: Int) -> Bool {
-  every first_half in 1..max(games.size, 2) {
-    not is_likely_on_time(games, timing, first_half, required)
+  every first_half: Int? {
+    if is_allowed(games, timing, first_half) {
+      not is_likely_on_time(games, timing, first_half, required)
+    }
   }
 }
 
@@ -91,7 +117,7 @@ pub spec fn are_too_long(games: [Game], timing: Timing, required: Int) -> Bool {
 pub spec fn is_over_by(
   games: [Game],
   timing: Timing,
-  first_half: Int,
+  first_half: Int?,
   time: Int,
   required: Int,
 ) -> Bool {
@@ -109,25 +135,25 @@ pub spec fn could_happen(games: [Game], calls: [Size]) -> Bool {
   }
 }
 
-pub spec fn time_taken(games: [Game], calls: [Size], timing: Timing, first_half: Int) -> Int {
+pub spec fn time_taken(games: [Game], calls: [Size], timing: Timing, first_half: Int?) -> Int {
   calls.sum() * timing.pace + pauses(games, timing, first_half)
 }
 
 // The time that's spent on anything but calls.
-pub spec fn pauses(games: [Game], timing: Timing, first_half: Int) -> Int {
+pub spec fn pauses(games: [Game], timing: Timing, first_half: Int?) -> Int {
   claim result >= 0
 
   games.sum(game => game.prizes) * timing.check
     + max(games.size - 1, 0) * timing.gap
-    + if 0 < first_half < games.size {
-      pause_after(first_half, timing, first_half) - timing.gap
+    + if first_half is some(played) and 0 < played < games.size {
+      pause_after(played, timing, first_half) - timing.gap
     } else {
       0
     }
 }
 
 // A host who asks for 100% can't run late, however the balls fall.
-pub proof fn certain_is_never_late(games: [Game], calls: [Size], timing: Timing, first_half: Int) {
+pub proof fn certain_is_never_late(games: [Game], calls: [Size], timing: Timing, first_half: Int?) {
   require is_likely_on_time(games, timing, first_half, 10_000), could_happen(games, calls)
   claim time_taken(games, calls, timing, first_half) <= timing.available
 
@@ -138,7 +164,7 @@ proof fn late_evening_is_counted(
   games: [Game],
   calls: [Size],
   timing: Timing,
-  first_half: Int,
+  first_half: Int?,
   time: Int,
 ) {
   require could_happen(games, calls)
@@ -165,7 +191,7 @@ proof fn late_evening_is_counted(
   }
 }
 
-proof fn at_most_all(games: [Game], timing: Timing, first_half: Int, time: Int) {
+proof fn at_most_all(games: [Game], timing: Timing, first_half: Int?, time: Int) {
   claim 0 < evenings(games) and evenings_within(games, timing, first_half, time) <= evenings(games)
   decreases (games.size, 0)
 
@@ -189,7 +215,7 @@ proof fn at_most_their_share(
   last: Game,
   limit: Int,
   timing: Timing,
-  first_half: Int,
+  first_half: Int?,
   time: Int,
   calls: Size,
 ) {

@@ -1,9 +1,9 @@
 // Arranges the evening's games.
 import ./chance { Chance, Hundredths }
 import ./halves { is_most_even }
-import ./on_time { are_too_long, evenings, evenings_within, is_likely_on_time, is_over_by }
+import ./on_time { are_too_long, evenings, evenings_within, fit, is_likely_on_time, is_over_by }
 import ./schedule { Game, Schedule, Timing }
-import ./whole_calls { fewer_games_fit, interval_moves_time, same_count }
+import ./whole_calls { any_place_will_do, fewer_games_fit, interval_moves_time }
 
 // Any number of games would meet a chance of zero.
 pub type Required = Hundredths where it > 0
@@ -14,12 +14,12 @@ pub data Interval { first_half: Size, over_by: Int }
 // `over_by[n]` is the time by which `games[n]` has ended, with the required chance.
 pub data Program { games: List<Game>, over_by: List<Int>, interval: Interval?, on_time: Chance }
 
-spec fn first_half_of(offer: Program) -> Int { offer.interval?.first_half else 0 }
+spec fn first_half_of(offer: Program) -> Int? { offer.interval?.first_half }
 
 spec fn are_over_by(
   games: [Game],
   timing: Timing,
-  first_half: Int,
+  first_half: Int?,
   times: [Int],
   required: Int,
 ) -> Bool {
@@ -113,6 +113,7 @@ pub fn arrange(menu: [Game], timing: Timing, required: Required) -> Program? {
   claim if are_too_long(ending, timing, required) { result is none }
 
   finale = finale_of(menu)
+  proof any_place_will_do(finale, timing, required)
   var draft = Draft { schedule: Schedule(timing), required, over_by: [] }
   if not draft.schedule.chance_with(finale).is_at_least(required) { return none }
   draft.take_turns(menu, finale)
@@ -136,8 +137,6 @@ pub fn arrange(menu: [Game], timing: Timing, required: Required) -> Program? {
   spec games = draft.schedule.games
   spec first_half = first_half_of(program)
   prove games == turns + ending and games[..games.size - ending.size] == turns
-  proof same_count(games, timing, first_half, timing.available)
-  proof same_count(games, timing, 1, timing.available)
   prove is_likely_on_time(games, timing, first_half, required)
   prove every at, time in program.over_by { time <= timing.available } by {
     fewer_games_fit(games, at + 1, timing, first_half, required)
@@ -148,7 +147,7 @@ pub fn arrange(menu: [Game], timing: Timing, required: Required) -> Program? {
 
 // The games so far, with their times as if there were no interval.
 type Draft { schedule: Schedule, required: Required, over_by: List<Int> }
-  claim are_over_by(@schedule.games, @schedule.timing, 0, @over_by, @required)
+  claim are_over_by(@schedule.games, @schedule.timing, none, @over_by, @required)
 
 fn Draft.add(edit self, game: Game) {
   claim @schedule.games == old @schedule.games + [game]
@@ -160,8 +159,7 @@ fn Draft.add(edit self, game: Game) {
 
 // Adds the games that come before the finale.
 fn Draft.take_turns(edit self, menu: [Game], finale: [Game]) {
-  proved require @schedule.games.is_empty(),
-    is_likely_on_time(finale, @schedule.timing, 1, @required)
+  proved require @schedule.games.is_empty(), fit(finale, @schedule.timing, @required)
   claim @schedule.timing == old @schedule.timing and @required == old @required
   claim is_sound(menu, @schedule.games, finale, @schedule.timing, @required)
   claim is_full(menu, menu, @schedule.games, finale, @schedule.timing, @required)
@@ -194,7 +192,7 @@ spec fn is_sound(
 ) -> Bool {
   are_from(menu, turns)
     and every game in turns { game.kind != :finale }
-    and is_likely_on_time(turns + finale, timing, 1, required)
+    and fit(turns + finale, timing, required)
 }
 
 // None of the `tried` games that still has a turn would fit.

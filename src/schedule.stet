@@ -5,7 +5,8 @@ import parallel
 import ./chance { Chance, Hundredths }
 import ./odds { Odds }
 import ./on_time {
-  are_too_long, evenings, evenings_within, is_likely_on_time, is_likely_within, is_over_by, pauses,
+  are_too_long, evenings, evenings_within, is_allowed, is_likely_on_time, is_likely_within,
+  is_over_by, pauses,
 }
 import ./whole_calls { calls_within, same_count, within_calls }
 
@@ -45,7 +46,7 @@ pub type Schedule {
   within: List<Nat>,
   pub readonly outcomes: Nat,
 }
-  claim @pauses == pauses(@games, @timing, 0) and @outcomes.value() == evenings(@games)
+  claim @pauses == pauses(@games, @timing, none) and @outcomes.value() == evenings(@games)
   claim @within.size == @timing.available / @timing.pace + 1
   claim every calls, count in @within { count.value() == within_calls(@games, calls) }
 
@@ -58,9 +59,11 @@ pub fn Schedule.new(timing: Timing) -> Schedule {
 // The chance of ending on time if the `next` games are played after the others. Each of those
 // multiplies the work by the number of balls, so it's meant for just a game and a finale.
 pub fn Schedule.chance_with(self, next: [Game]) -> Chance {
-  // It's the same between whichever two games the interval goes.
-  claim every first_half in 1..max(@games.size + next.size, 2) {
-    result.part.value() == evenings_within(@games + next, @timing, first_half, @timing.available)
+  // It's the same wherever the interval goes.
+  claim every first_half: Int? {
+    if is_allowed(@games + next, @timing, first_half) {
+      result.part.value() == evenings_within(@games + next, @timing, first_half, @timing.available)
+    }
   }
 
   claim result.whole.value() == evenings(@games + next)
@@ -68,8 +71,10 @@ pub fn Schedule.chance_with(self, next: [Game]) -> Chance {
   delay = if @games.size + next.size >= 2 { @timing.interval_delay() } else { 0 }
   for_calls = @timing.available - @pauses_with(next) - delay
   part = if for_calls < 0 { Nat.zero() } else { @within_with(next, for_calls / @timing.pace) }
-  prove every first_half in 1..max(@games.size + next.size, 2) {
-    part.value() == evenings_within(@games + next, @timing, first_half, @timing.available)
+  prove every first_half: Int? {
+    if is_allowed(@games + next, @timing, first_half) {
+      part.value() == evenings_within(@games + next, @timing, first_half, @timing.available)
+    }
   } by {
     same_count(@games + next, @timing, first_half, @timing.available)
   }
@@ -89,7 +94,7 @@ pub fn Schedule.add(edit self, game: Game) {
 }
 
 fn Schedule.pauses_with(self, next: [Game]) -> Int {
-  claim result == pauses(@games + next, @timing, 0)
+  claim result == pauses(@games + next, @timing, none)
 
   gaps = if @games.is_empty() { max(next.size - 1, 0) } else { next.size }
   @pauses + gaps * @timing.gap + next.sum(game => game.prizes) * @timing.check
@@ -134,18 +139,31 @@ fn Schedule.within_with(self, next: [Game], calls: Size) -> Nat {
 // The earliest time from the start by which the games are over with the required chance, as if
 // there were no interval.
 pub fn Schedule.over_by(self, required: Hundredths) -> Int? {
-  claim if required > 0 and result is some(time) { is_over_by(@games, @timing, 0, time, required) }
+  claim if required > 0 and result is some(time) {
+    is_over_by(@games, @timing, none, time, required)
+  }
+
   claim if required > 0 and not are_too_long(@games, @timing, required) { result is not none }
+
+  prove every first_half: Int? {
+    if required > 0 and is_likely_on_time(@games, @timing, first_half, required) {
+      any part in @within { part.value() * 10_000 >= @outcomes.value() * required }
+    }
+  } by {
+    same_count(@games, @timing, first_half, @timing.available)
+    spec enough = calls_within(@games, @timing, first_half, @timing.available)
+    prove 0 <= enough < @within.size and @within[enough].value() == within_calls(@games, enough)
+  }
 
   calls =
     try @within.find_where(part => Chance { part, whole: copy @outcomes }.is_at_least(required))
   time = calls * @timing.pace + @pauses
-  proof same_count(@games, @timing, 0, time)
+  proof same_count(@games, @timing, none, time)
   prove every earlier in 0..time {
-    required == 0 or not is_likely_within(@games, @timing, 0, earlier, required)
+    required == 0 or not is_likely_within(@games, @timing, none, earlier, required)
   } by {
-    same_count(@games, @timing, 0, earlier)
-    spec fewer = calls_within(@games, @timing, 0, earlier)
+    same_count(@games, @timing, none, earlier)
+    spec fewer = calls_within(@games, @timing, none, earlier)
     prove fewer < calls
   }
 

@@ -1,8 +1,8 @@
 // Everything but the calls takes a fixed time, so an evening can be counted in whole calls. This
 // module is for proofs, and never runs.
 import ./on_time {
-  ending_with, evenings, evenings_within, is_likely_on_time, is_likely_within, is_over_by, pauses,
-  time_left,
+  are_too_long, ending_with, evenings, evenings_within, fit, is_allowed, is_likely_on_time,
+  is_likely_within, is_over_by, pauses, time_left,
 }
 import ./schedule { Game, Timing }
 
@@ -26,13 +26,13 @@ pub spec fn convolved(earlier: [Game], last: Game, limit: Int, calls: Int) -> In
 }
 
 // How many whole calls the games have time for, or -1 if their pauses alone take too long.
-pub spec fn calls_within(games: [Game], timing: Timing, first_half: Int, time: Int) -> Int {
+pub spec fn calls_within(games: [Game], timing: Timing, first_half: Int?, time: Int) -> Int {
   for_calls = time - pauses(games, timing, first_half)
   if for_calls < 0 { -1 } else { for_calls / timing.pace }
 }
 
 // Counting in whole calls gives the same answer as counting in milliseconds.
-pub proof fn same_count(games: [Game], timing: Timing, first_half: Int, time: Int) {
+pub proof fn same_count(games: [Game], timing: Timing, first_half: Int?, time: Int) {
   claim evenings_within(games, timing, first_half, time)
     == within_calls(games, calls_within(games, timing, first_half, time))
   decreases (games.size, 0)
@@ -54,7 +54,7 @@ proof fn same_count_ending_with(
   last: Game,
   limit: Int,
   timing: Timing,
-  first_half: Int,
+  first_half: Int?,
   time: Int,
 ) {
   require 0 <= limit <= last.length.first.size
@@ -74,24 +74,42 @@ proof fn same_count_ending_with(
   }
 }
 
+// The interval replaces one gap, and the gaps are all alike, so its place never decides whether the
+// games fit. That's why they can be chosen before it's placed.
+pub proof fn any_place_will_do(games: [Game], timing: Timing, required: Int) {
+  claim fit(games, timing, required) == not are_too_long(games, timing, required)
+
+  spec earliest: Int? = if timing.interval is not none and games.size >= 2 { some(1) } else { none }
+  prove is_allowed(games, timing, earliest)
+  prove every first_half: Int? {
+    if is_allowed(games, timing, first_half) {
+      is_likely_on_time(games, timing, first_half, required)
+        == is_likely_on_time(games, timing, earliest, required)
+    }
+  } by {
+    same_count(games, timing, first_half, timing.available)
+    same_count(games, timing, earliest, timing.available)
+  }
+}
+
 // The interval moves the time by which the games are over, by just what it adds to their pauses.
 pub proof fn interval_moves_time(
   games: [Game],
   timing: Timing,
-  first_half: Int,
+  first_half: Int?,
   time: Int,
   required: Int,
 ) {
-  require required > 0, is_over_by(games, timing, 0, time, required)
+  require required > 0, is_over_by(games, timing, none, time, required)
 
-  spec delay = pauses(games, timing, first_half) - pauses(games, timing, 0)
+  spec delay = pauses(games, timing, first_half) - pauses(games, timing, none)
   claim is_over_by(games, timing, first_half, time + delay, required)
 
-  same_count(games, timing, 0, time)
+  same_count(games, timing, none, time)
   prove every earlier in 0..time + delay {
     not is_likely_within(games, timing, first_half, earlier, required)
   } by {
-    same_count(games, timing, 0, earlier - delay)
+    same_count(games, timing, none, earlier - delay)
     same_count(games, timing, first_half, earlier)
   }
 }
@@ -101,7 +119,7 @@ pub proof fn fewer_games_fit(
   games: [Game],
   count: Int,
   timing: Timing,
-  first_half: Int,
+  first_half: Int?,
   required: Int,
 ) {
   require 0 <= count <= games.size, is_likely_on_time(games, timing, first_half, required)
