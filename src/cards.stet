@@ -4,7 +4,9 @@ import bitset { BitSet }
 pub const max_cards = 12
 pub const max_balls = 90
 
-// A prize has a winning set for each shape on each card.
+// The most winning sets that a prize may have, with one for each shape on each card. Planning a
+// count takes time and memory that grow with the sets, and --memory doesn't cover it. The owner
+// chose this limit, which allows 541 shapes on a dozen cards.
 pub const max_sets = 6500
 
 pub type Ball = Int where 1 <= it <= max_balls

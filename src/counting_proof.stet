@@ -7,7 +7,12 @@ spec fn live(sets: [WinningSet], alive: Mask) -> [WinningSet] {
   live(sets[..at], alive) + if holds(alive, at) { [last] } else { [] }
 }
 
-spec fn holds(mask: Mask, at: Int) -> Bool { 0 <= at <= 1 << 56 and mask.has(at) }
+// A proof's numbers and lists can be of any size, but `Mask.has` is real code, so it can only be
+// asked about a position that a real list could have.
+spec fn holds(mask: Mask, at: Int) -> Bool { 0 <= at <= Size.largest() and mask.has(at) }
+
+// So a lemma that uses `holds` has to be told this, though it's true of every list in a real run.
+spec fn fit_in_a_mask(sets: [WinningSet]) -> Bool { sets.size <= Size.largest() }
 
 spec fn numbers_in(groups: [Group]) -> [Size] { groups.flat_map(group => group.numbers) }
 
@@ -215,14 +220,14 @@ proof fn live_filtered(sets: [WinningSet], alive: Mask, left: Mask, keeps: fn(Wi
 }
 
 proof fn live_sets_see_one_group(group: Group, sets: [WinningSet], alive: Mask) {
-  require is_group(group, sets), sets.size <= 1 << 56
+  require is_group(group, sets), fit_in_a_mask(sets)
   claim shortcuts.are_like(group.numbers, group.numbers[0], live(sets, alive))
 
   live_members(sets, alive)
 }
 
 proof fn split_on_group(alive: Mask, left: Mask, counts: [i128], step: Step, sets: [WinningSet]) {
-  require is_group(step.group, sets), sets.size <= 1 << 56
+  require is_group(step.group, sets), fit_in_a_mask(sets)
   require every at: Int {
     left.has(at) == (alive.has(at) and not step.group.needed_by.has(at))
   }
@@ -273,7 +278,7 @@ proof fn counts_merged(
 proof fn no_ending_after_a_win(goal: Goal, alive: Mask, counts: [i128], step: Step) {
   about goal.of_wins(alive, counts, step)
   claim if goal.is_no_winner_after(step, goal.sets)
-      and goal.sets.size <= 1 << 56
+      and fit_in_a_mask(goal.sets)
       and is_open(alive, goal.sets, step.bag()) {
     goal.of_wins(alive, counts, step) == 0
   }
@@ -301,7 +306,10 @@ proof fn last_ball_from(
 ) {
   spec sets = goal.sets
 
-  require goal.question is :no_winner, goal.bag == step.undecided, first < sets.size <= 1 << 56
+  require goal.question is :no_winner,
+    goal.bag == step.undecided,
+    first < sets.size,
+    fit_in_a_mask(sets)
   require is_group(group, sets), is_open(alive, sets, step.bag())
   require alive.has(first), not needs_any(sets[first], goal.bag)
   require is_left_of(left, alive, group, sets[first].card, sets)
@@ -357,7 +365,7 @@ proof fn one_more_group(
   step: Step,
   sets: [WinningSet],
 ) {
-  require at < groups.size, first < sets.size <= 1 << 56
+  require at < groups.size, first < sets.size, fit_in_a_mask(sets)
   require is_group(groups[at], sets), is_open(alive, sets, step.bag())
   require alive.has(first), not needs_any(sets[first], step.undecided)
   require is_left_of(left, alive, groups[at], sets[first].card, sets)
@@ -405,7 +413,7 @@ proof fn at_the_start(
   sets: [WinningSet],
   balls: Size,
 ) {
-  require is_grouping(grouping, balls, sets), is_permutation(groups, grouping), sets.size <= 1 << 56
+  require is_grouping(grouping, balls, sets), is_permutation(groups, grouping), fit_in_a_mask(sets)
   require every set in sets {
     needs_any(set, full_bag(balls)) and is_complete(set, full_bag(balls))
   }

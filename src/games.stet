@@ -185,7 +185,8 @@ fn ListedGame.new(take prizes: List<Prize>, kind: Kind, section: Section) -> Lis
 }
 
 fn read_prize(name: Str, section: Section, patterns: Map<Text, Pattern>, room: Room) -> Prize {
-  // Only a prize that's over the limit is refused for its size.
+  // Only a prize that's over the limit is refused for its size. The limit is written out, so that
+  // this proof fails if `max_sets` changes.
   claim (fails TooManyShapes)
     == (patterns.get(name) is some(named) and named.shapes.size * room.cards.size > 6500)
 

@@ -25,7 +25,8 @@ type Plan {
 }
 
 pub fn cheap_order(groups: [Group], sets: [WinningSet]) -> List<Group> {
-  // The search grows with the number of sets, and --memory doesn't cover it.
+  // The search grows with the number of sets, and --memory doesn't cover it. The limit is written
+  // out, so that the callers' proofs fail if `max_sets` is raised.
   proved require sets.size <= 6500
   claim is_permutation(result, groups)
 
@@ -48,7 +49,8 @@ fn best_plan(needed: [Needed], sets: [WinningSet]) -> Plan {
   var by_length = List.filled_by(needed.size + 1, _ => List<Plan>())
   by_length[0].push(Plan {})
   for length in 0..needed.size {
-    // However many sets there are, the search holds only a few plans of each length.
+    // However many sets there are, the search holds only a few plans of each length. The limit is
+    // written out, so that this proof fails if `max_waiting` is raised.
     invariant every plans in by_length { plans.size <= 200 }
 
     for plan in most_promising(replace(edit by_length[length], [])) {

@@ -5,6 +5,7 @@ import ./sections { Mistake, Row, Section }
 const usual_balls = 90
 
 pub type Room { pub readonly balls: Ball, pub readonly grid: Grid, pub readonly cards: List<Card> }
+  // A dozen is written out, so that this proof fails if `max_cards` is raised.
   claim 1 <= @cards.size <= 12 and every card in @cards { is_playable(card, @grid, @balls) }
 
 // The card fills the grid, and each of its numbers is in the bag and is on it only once.

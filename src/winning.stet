@@ -56,5 +56,7 @@ pub spec fn sole_wins(sets: [WinningSet], balls: Size, calls: Int) -> Int {
 pub spec fn draw_of(set: WinningSet) -> Draw {
   claim every number: Size { result.called.has(number) == set.numbers.has(number) }
 
-  Draw { called: (full_bag(1 << 56) + [0]).filter(number => set.numbers.has(number)) }
+  // A set may hold any Size, so this looks through all of them. That's free, since it never runs.
+  every_size = full_bag(Size.largest()) + [0]
+  Draw { called: every_size.filter(number => set.numbers.has(number)) }
 }
