@@ -96,7 +96,6 @@ fn count_prizes(listed: [ListedGame], room: Room, memory: Megabytes) -> CountedP
 
     for at, prize in game.prizes {
       invariant are_true(counted, listed, room) and are_counted(game.prizes[..at], counted)
-      invariant every earlier in listed[..done] { are_counted(earlier.prizes, counted) }
 
       if counted.has(prize.name) { continue }
       counted[prize.name] = CountedPrize { prize, odds: count(prize, room, memory) }

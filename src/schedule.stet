@@ -151,8 +151,6 @@ pub fn Schedule.over_by(self, required: Hundredths) -> Int? {
     }
   } by {
     same_count(@games, @timing, first_half, @timing.available)
-    spec enough = calls_within(@games, @timing, first_half, @timing.available)
-    prove 0 <= enough < @within.size and @within[enough].value() == within_calls(@games, enough)
   }
 
   calls =

@@ -80,7 +80,7 @@ pub proof fn any_place_will_do(games: [Game], timing: Timing, required: Int) {
   claim fit(games, timing, required) == not are_too_long(games, timing, required)
 
   spec earliest: Int? = if timing.interval is not none and games.size >= 2 { some(1) } else { none }
-  prove is_allowed(games, timing, earliest)
+  prove is_allowed(games, timing, earliest)  // So the two can't both hold for want of a place.
   prove every first_half: Int? {
     if is_allowed(games, timing, first_half) {
       is_likely_on_time(games, timing, first_half, required)
